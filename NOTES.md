@@ -1,0 +1,16 @@
+# Notes
+
+## Open questions about the spec
+- **What are the university's own rules?** The spec doesn't give them, so the server reads them from a file. The rules.json here is a sample, and has to be replaced before anyone relies on an answer.
+- **Who reads the grades back?** The server does, and the clerk confirms what it read. The clerk doesn't type them a second time.
+- **Which combinations of sittings are permitted?** The rules file decides, by the number of sittings and by which examinations go together. Results never expire.
+- **What are the "smallest missing requirements"?** The fewest subjects in which a new or better grade would qualify the applicant. How far a grade falls short doesn't count.
+- **Should approvals be kept, and clerks sign in?** The spec asks for neither. An applicant's results last as long as the clerk's connection.
+
+## Rules that must always hold
+1. One subject never fills two requirements, even if it was passed twice.
+2. An applicant qualifies whenever some permitted combination of sittings works, regardless of entry order.
+3. Every approval names the exact grades it used. They're this applicant's own, each is good enough, and their sittings may be combined.
+4. No course is checked against grades that the clerk hasn't had read back and confirmed.
+5. Advice lists every other course that the applicant qualifies for, and no course that they don't.
+6. The grades that advice calls missing would be enough, and no fewer would.
