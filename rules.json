@@ -1,0 +1,7 @@
+{
+  "university": "Sample University",
+  "courses": [
+    { "code": "MEDICINE", "name": "Medicine and Surgery" },
+    { "code": "LAW", "name": "Law" }
+  ]
+}
