@@ -1,12 +1,35 @@
 // Reads the university's rules from JSON. A slip in that file could turn applicants away, so
 // anything doubtful stops the server from starting.
 import json { Json }
+import ./grade { Grade }
+import ./matching
 import ./names { Code, Title }
-import ./rules { Course, Rules }
+import ./rules { Course, Requirement, Route, Rules }
 
-data RulesEntry is Json { university: Title, courses: List<CourseEntry> }
+type Count = Size where it >= 1
 
-data CourseEntry { code: Code, name: Title }
+data RulesEntry is Json {
+  university: Title,
+  exam_groups: List<List<Code>>,
+  subjects: List<Code>,
+  courses: List<CourseEntry>,
+}
+
+data CourseEntry { code: Code, name: Title, routes: List<RouteEntry> }
+
+data RouteEntry {
+  max_sittings: Count,
+  exam_groups: List<List<Code>>?,       // the university's, if it's left out
+  compulsory: Map<Code, Text> = Map(),  // each subject's minimum grade
+  choices: List<ChoiceEntry> = [],
+}
+
+data ChoiceEntry {
+  name: Code,
+  count: Count,
+  grade: Text,
+  from: List<Code>?,  // every subject, if it's left out
+}
 
 pub data BadRules { reason: Text }
 
@@ -14,18 +37,90 @@ pub BadRules is Shown {
   fn text(self) -> Text { @reason }
 }
 
+fn bad(place: Str, problem: Str) -> BadRules { BadRules { reason: "{place}: {problem}" } }
+
 pub fn parse(contents: [u8]) -> Rules {
   file = json.decode_strict<RulesEntry>(contents) catch e { fail BadRules { reason: "{e}" } }
+  file.check_exam_groups(file.exam_groups, "exam_groups")
+  check_list(file.subjects, "subjects")
   check_list(file.courses.map(course => course.code), "courses")
-  courses = file.courses.map(course => Course { code: course.code, name: course.name })
-  Rules { university: file.university, courses }
+  Rules {
+    university: file.university,
+    exams: file.exams(),
+    subjects: file.subjects,
+    courses: file.courses.map(course => file.read_course(course)),
+  }
+}
+
+fn RulesEntry.exams(self) -> List<Code> { Set.of(@exam_groups.flat_map(group => group)).keys() }
+
+fn RulesEntry.read_course(self, course: CourseEntry) -> Course {
+  if course.routes.is_empty() { fail bad(course.code, "it has no routes") }
+  var routes = List<Route>()
+  for index, route in course.routes {
+    routes.push(@read_route(route, "{course.code}, route {index + 1}"))
+  }
+
+  Course { code: course.code, name: course.name, routes }
+}
+
+fn RulesEntry.read_route(self, route: RouteEntry, place: Str) -> Route {
+  exam_groups = route.exam_groups else @exam_groups
+  @check_exam_groups(exam_groups, "{place}, exam_groups")
+  check_list(route.compulsory.keys() + route.choices.map(choice => choice.name), place)
+  check_known(route.compulsory.keys(), @subjects, place)
+
+  var requirements = List<Requirement>()
+  for name, grade in route.compulsory {
+    requirements.push(Requirement { name, subjects: [name], minimum: read_minimum(grade, place) })
+  }
+
+  for choice in route.choices {
+    requirements.append(@read_choice(choice, "{place}, {choice.name}"))
+  }
+
+  if matching.find(requirements.map(requirement => requirement.subjects)) is none {
+    fail bad(place, "nobody could meet it without using a subject twice")
+  }
+
+  Route { max_sittings: route.max_sittings, exam_groups, requirements }
+}
+
+fn RulesEntry.read_choice(self, choice: ChoiceEntry, place: Str) -> List<Requirement> {
+  subjects = choice.from else @subjects
+  check_list(subjects, place)
+  check_known(subjects, @subjects, place)
+  if choice.count > subjects.size { fail bad(place, "it asks for more subjects than it lists") }
+  minimum = read_minimum(choice.grade, place)
+  List.filled(choice.count, Requirement { name: choice.name, subjects, minimum })
+}
+
+fn read_minimum(word: Str, place: Str) -> Grade {
+  if Grade.parse(word) is some(grade) and grade is not :f9 { return grade }
+  fail bad(place, "{word} isn't a grade from A1 to E8")
+}
+
+fn RulesEntry.check_exam_groups(self, groups: [List<Code>], place: Str) {
+  if groups.is_empty() { fail bad(place, "it's empty") }
+  for group in groups {
+    check_list(group, place)
+    check_known(group, @exams(), place)
+  }
 }
 
 // Checks that a list has something in it, and nothing twice.
 fn check_list(codes: [Code], place: Str) {
-  if codes.is_empty() { fail BadRules { reason: "{place}: the list is empty" } }
+  if codes.is_empty() { fail bad(place, "it's empty") }
   var seen = Set<Code>()
   for code in codes {
-    if not seen.add(code) { fail BadRules { reason: "{place}: {code} is listed twice" } }
+    if not seen.add(code) { fail bad(place, "{code} is listed twice") }
+  }
+}
+
+fn check_known(codes: [Code], known: [Code], place: Str) {
+  for code in codes {
+    if not known.has(code) {
+      fail bad(place, "{code} isn't listed at the top of the file")
+    }
   }
 }

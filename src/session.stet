@@ -7,6 +7,7 @@ import ./rules { Rules }
 pub fn run(rules: Rules, command: Command) -> Text {
   match command {
     :courses => replies.courses(rules)
+    :rules(code) => replies.course_rules(rules.course(code))
     :quit => replies.ok("BYE")
   }
 }

@@ -33,7 +33,8 @@ pub fn handle_connection(edit connection: listener.Connection, rules: Rules) {
       continue
     }
 
-    connection.send(session.run(rules, command))
+    reply = session.run(rules, command) catch refusal { replies.refused(refusal) }
+    connection.send(reply)
     if command is :quit { return }
   }
 }
