@@ -1,0 +1,30 @@
+// An applicant's examination results.
+import ./grade { Grade }
+import ./names { Code }
+
+pub type Year = Int where 1000 <= it <= 9999
+
+// The candidate's number tells apart two sittings of one examination in the same year.
+pub data Sitting { year: Year, exam: Code, number: Code }
+
+pub Sitting is Ordered
+
+pub Sitting is Shown {
+  fn text(self) -> Text { "{@exam} {@year} {@number}" }
+}
+
+pub data Result { sitting: Sitting, subject: Code, grade: Grade }
+
+pub Result is Shown {
+  fn text(self) -> Text { "{@subject} {@grade} FROM {@sitting}" }
+}
+
+// Each sitting once, oldest first, whatever order the results are in.
+pub fn sittings_of(results: [Result]) -> List<Sitting> {
+  claim every each in results { result.has(each.sitting) }
+  claim result.all_distinct(sitting => sitting)
+
+  var sittings = List<Sitting>()
+  for each in results { sittings.push_unique(each.sitting) }
+  sittings.sorted()
+}
