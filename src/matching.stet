@@ -56,6 +56,8 @@ fn free_one_of(
   edit tried: List<Code>,
 ) -> Code? {
   proved require fills_first(options, picks)
+  decreases picks.count(subject => not tried.has(subject))
+  claim terminates
   claim picks.size == old picks.size and fills_first(options, picks)
   claim every subject in old tried { tried.has(subject) }
   claim every i in 0..picks.size {
@@ -85,6 +87,8 @@ fn free_one_of(
     if tried.has(candidate) { continue }
     tried.push(candidate)
     holder = picks.find(candidate) else return candidate
+
+    // allow(deep-input): each level is for a different one of the requirements.
     if free_one_of(options[holder], options, edit picks, edit tried) is some(replacement) {
       picks[holder] = replacement
       return candidate

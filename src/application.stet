@@ -1,0 +1,104 @@
+// One applicant's results, as the clerk enters, reads back and confirms them. The results are
+// private, so the only ways to get at them are a read-back and `confirmed_results`.
+import ./grade { Grade }
+import ./names { Code }
+import ./refusal { Refusal }
+import ./results { Result, Sitting, sittings_of }
+
+// Far more than anyone sits. A check may try every subset of the sittings, so there has to be a
+// limit.
+const max_sittings = 10
+
+type Stage = entering | read_back | confirmed
+
+pub type Application {
+  pub readonly applicant: Code,
+  results: List<Result> = [],
+  open_sitting: Sitting? = none,
+  stage: Stage = :entering,
+  last_read_back: ProofOnly<List<Result>> = proof_only([]),
+}
+  // Any change to the results has to be read back and confirmed again.
+  claim @stage is :entering or @results == @last_read_back
+  claim every method except [confirm] {
+    if @stage is :confirmed { old @stage is :confirmed and @results == old @results }
+  }
+
+pub fn Application.new(applicant: Code) -> Application {
+  claim result.stage is :entering and result.results.is_empty()
+
+  Application { applicant }
+}
+
+// ## Entering
+
+// Begins a sitting, or returns to one that was entered earlier.
+pub fn Application.open(edit self, sitting: Sitting) fails Refusal {
+  if sittings_of(@results).count(other => other != sitting) >= max_sittings {
+    fail Refusal.too_many_sittings(max_sittings)
+  }
+
+  @open_sitting = sitting
+  @stage = :entering
+}
+
+// A subject that's already there is refused. Replacing it would let the order of entry matter, and
+// would hide that the clerk forgot to begin the next sitting.
+pub fn Application.add_grades(edit self, grades: [(Code, Grade)]) fails Refusal {
+  claim if fails { identical(self, old self) }
+
+  sitting = @open_sitting else fail Refusal.no_sitting
+  var updated = copy @results
+  for (subject, earned) in grades {
+    if position_of(updated, sitting, subject) is not none { fail Refusal.duplicate(subject) }
+    updated.push(Result { sitting, subject, grade: earned })
+  }
+
+  @results = updated
+  @stage = :entering
+}
+
+pub fn Application.remove_grade(edit self, subject: Code) fails Refusal {
+  sitting = @open_sitting else fail Refusal.no_sitting
+  at = position_of(@results, sitting, subject) else fail Refusal.not_entered(subject)
+  _ = @results.remove(at)
+  @stage = :entering
+}
+
+pub fn Application.drop_sitting(edit self) -> Sitting fails Refusal {
+  sitting = @open_sitting.take() else fail Refusal.no_sitting
+  @results.retain(each => each.sitting != sitting)
+  @stage = :entering
+  sitting
+}
+
+fn position_of(entered: [Result], sitting: Sitting, subject: Code) -> Size? {
+  entered.find_where(each => each.sitting == sitting and each.subject == subject)
+}
+
+// ## Confirming
+
+pub fn Application.read_back(edit self) -> List<Result> fails Refusal {
+  claim if succeeds { result == @last_read_back }
+
+  if @results.is_empty() { fail Refusal.no_grades }
+  @last_read_back = proof_only(@results)
+  @stage = :read_back
+  @results
+}
+
+pub fn Application.confirm(edit self) fails Refusal {
+  claim succeeds == (old @stage is not :entering)
+  claim if succeeds { @stage is :confirmed }
+
+  if @stage is :entering { fail Refusal.not_read_back }
+  @stage = :confirmed
+}
+
+pub fn Application.confirmed_results(self) -> [Result] fails Refusal {
+  claim succeeds == (@stage is :confirmed)
+  claim if succeeds { result == @last_read_back }
+
+  if @stage is not :confirmed { fail Refusal.not_confirmed }
+  @results
+}

@@ -1,0 +1,89 @@
+// Small random applicants and courses, and a slow model of qualifying that's written from the
+// spec's words. The model calls none of the program's functions.
+import random { Rng }
+import ./grade { Grade }
+import ./names { Code }
+import ./results { Result, Sitting }
+import ./rules { Course, Requirement, Route }
+
+// With so few, requirements often compete for a subject, and subjects are often taken twice.
+pub const subjects: List<Code> = ["A", "B", "C", "D", "E"]
+pub const exams: List<Code> = ["WAEC", "NECO", "NABTEB"]
+
+fn one_of<T: Copy + Owned>(edit rng: Rng, choices: [T]) -> T { choices[rng.below(choices.size)] }
+
+// Some of the codes, which always include `first`.
+fn some_of(edit rng: Rng, codes: [Code], first: Code) -> List<Code> {
+  var chosen: List<Code> = [first]
+  for code in codes {
+    if rng.below(3) == 0 { chosen.push_unique(code) }
+  }
+
+  rng.shuffle(edit chosen)
+  chosen
+}
+
+// Each requirement lists a subject of its own, since the rules file refuses a route that nobody
+// could meet.
+fn random_route(edit rng: Rng) -> Route {
+  var route = Route { max_sittings: 1 + rng.below(3), exam_groups: [], requirements: [] }
+  for exam in exams[..1 + rng.below(2)] { route.exam_groups.push(some_of(edit rng, exams, exam)) }
+  for name in subjects[..1 + rng.below(4)] {
+    minimum = one_of(edit rng, [Grade.b3, Grade.c6, Grade.e8])
+    route.requirements.push(Requirement {
+      name,
+      subjects: some_of(edit rng, subjects, name),
+      minimum,
+    })
+  }
+
+  route
+}
+
+pub fn random_case(seed: u64) -> (Course, List<Result>) {
+  var rng = random.new(seed)
+  var course = Course { code: "X", name: "X", routes: [] }, entered = List<Result>()
+  for _ in 0..=rng.below(2) { course.routes.push(random_route(edit rng)) }
+  for index in 0..1 + rng.below(4) {
+    sitting = Sitting { year: 2020 + index, exam: one_of(edit rng, exams), number: "1" }
+    first = one_of(edit rng, subjects)
+    for subject in some_of(edit rng, subjects, first) {
+      entered.push(Result { sitting, subject, grade: one_of(edit rng, Grade.all) })
+    }
+  }
+
+  rng.shuffle(edit entered)
+  (course, entered)
+}
+
+pub fn qualifies(course: Course, entered: [Result]) -> Bool {
+  course.routes.any(route => can_finish(route, entered, []))
+}
+
+// Tries every result for the next requirement.
+fn can_finish(route: Route, entered: [Result], used: List<Result>) -> Bool {
+  if Set.of(used.map(each => each.sitting)).size > route.max_sittings { return false }
+  if not route.exam_groups.any(group => used.all(each => group.has(each.sitting.exam))) {
+    return false
+  }
+
+  next = route.requirements.get(used.size) else return true
+  entered.any(candidate => {
+    next.subjects.has(candidate.subject)
+      and candidate.grade.name[1] <= next.minimum.name[1]
+      and used.all(each => each.subject != candidate.subject)
+      and can_finish(route, entered, used + [candidate])
+  })
+}
+
+// ## For cases written by hand
+
+pub fn waec(year: Int, subject: Code, earned: Grade) -> Result {
+  Result { sitting: Sitting { year, exam: "WAEC", number: "1" }, subject, grade: earned }
+}
+
+pub fn course_of(max_sittings: Size, needs: [(List<Code>, Grade)]) -> Course {
+  requirements = needs.map(need => Requirement { name: "R", subjects: need.0, minimum: need.1 })
+  route = Route { max_sittings, exam_groups: [["WAEC"]], requirements }
+  Course { code: "X", name: "X", routes: [route] }
+}
