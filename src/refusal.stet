@@ -4,7 +4,14 @@ import ./names { Code }
 pub type Refusal =
   | unknown_command
   | line_too_long
+  | usage(Text)
+  | bad_word
+  | bad_year
+  | bad_grade
+  | unknown_exam(Code)
+  | unknown_subject(Code)
   | unknown_course
+  | no_applicant
   | no_sitting
   | too_many_sittings(limit: Int)
   | duplicate(subject: Code)
@@ -16,9 +23,16 @@ pub type Refusal =
 // A word for programs, and then an explanation for the clerk.
 pub fn Refusal.message(self) -> Text {
   match self {
-    :unknown_command => "UNKNOWN-COMMAND that isn't a command"
+    :unknown_command => "UNKNOWN-COMMAND send HELP for a list"
     :line_too_long => "TOO-LONG that line was too long, and was ignored"
+    :usage(usage) => "USAGE {usage}"
+    :bad_word => "BAD-WORD a name or a number is up to 32 letters, digits, hyphens or slashes"
+    :bad_year => "BAD-YEAR a year has four digits"
+    :bad_grade => "BAD-GRADE a grade is one of A1 B2 B3 C4 C5 C6 D7 E8 F9"
+    :unknown_exam(exam) => "UNKNOWN-EXAM {exam} isn't among those that HELP lists"
+    :unknown_subject(subject) => "UNKNOWN-SUBJECT {subject} isn't among those that HELP lists"
     :unknown_course => "UNKNOWN-COURSE send COURSES for a list"
+    :no_applicant => "NO-APPLICANT send APPLICANT first"
     :no_sitting => "NO-SITTING send SITTING first"
     :too_many_sittings(limit) => "TOO-MANY-SITTINGS an applicant may have at most {limit}"
     :duplicate(subject) => "DUPLICATE {subject} can't have two grades in one sitting"

@@ -1,6 +1,9 @@
 // Puts answers into words. A reply is any number of detail lines, and then one line that begins
 // with OK or ERR.
+import ./names { Code }
+import ./protocol { Verb }
 import ./refusal { Refusal }
+import ./results { Result, sittings_of }
 import ./rules { Course, Rules }
 
 pub fn ok(summary: Str, details: [Text] = []) -> Text {
@@ -10,6 +13,11 @@ pub fn ok(summary: Str, details: [Text] = []) -> Text {
 pub fn refused(refusal: Refusal) -> Text { "ERR {refusal.message()}\r\n" }
 
 pub fn greeting(rules: Rules) -> Text { ok("READY {rules.university}") }
+
+pub fn help(rules: Rules) -> Text {
+  commands = Verb.all.map(verb => "COMMAND {verb.usage} - {verb.purpose}")
+  ok("HELP", commands + ["EXAMS {rules.exams.join(" ")}", "SUBJECTS {rules.subjects.join(" ")}"])
+}
 
 pub fn courses(rules: Rules) -> Text {
   ok("COURSES", rules.courses.map(course => "COURSE {course.code} {course.name}"))
@@ -27,4 +35,17 @@ pub fn course_rules(course: Course) -> Text {
   }
 
   ok("RULES {course.code}", details)
+}
+
+// A sitting's grades stay in the order they were entered, so the clerk can follow the certificate.
+pub fn read_back(applicant: Code, entered: [Result]) -> Text {
+  var details = List<Text>()
+  for sitting in sittings_of(entered) {
+    details.push("SITTING {sitting}")
+    for each in entered {
+      if each.sitting == sitting { details.push("GRADE {each.subject} {each.grade}") }
+    }
+  }
+
+  ok("READBACK {applicant} send CONFIRM if this is right", details)
 }

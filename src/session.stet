@@ -1,13 +1,54 @@
-// Carries out a clerk's commands. Nothing here waits.
+// One clerk's dialogue. Sessions share only the rules, which never change, and nothing here waits.
+import ./application { Application }
 import ./protocol { Command }
+import ./refusal { Refusal }
 import ./replies
 import ./rules { Rules }
 
+pub type Session { current: Application? = none }
+
+pub fn Session.new() -> Session { Session {} }
+
 // Returns the reply.
-pub fn run(rules: Rules, command: Command) -> Text {
+pub fn Session.run(edit self, rules: Rules, command: Command) -> Text fails Refusal {
   match command {
+    :applicant(number) => {
+      @current = Application(number)
+      replies.ok("APPLICANT {number}")
+    }
+    :sitting(sitting) => {
+      if not rules.exams.has(sitting.exam) { fail Refusal.unknown_exam(sitting.exam) }
+      @entry().open(sitting)
+      replies.ok("SITTING {sitting}")
+    }
+    :grade(grades) => {
+      for (subject, _) in grades {
+        if not rules.subjects.has(subject) { fail Refusal.unknown_subject(subject) }
+      }
+
+      @entry().add_grades(grades)
+      replies.ok("ADDED {grades.size}")
+    }
+    :remove(subject) => {
+      @entry().remove_grade(subject)
+      replies.ok("REMOVED {subject}")
+    }
+    :drop => replies.ok("DROPPED {@entry().drop_sitting()}")
+    :read_back => {
+      edit entry = @entry()
+      entered = entry.read_back()
+      replies.read_back(entry.applicant, entered)
+    }
+    :confirm => {
+      edit entry = @entry()
+      entry.confirm()
+      replies.ok("CONFIRMED {entry.applicant}")
+    }
     :courses => replies.courses(rules)
     :rules(code) => replies.course_rules(rules.course(code))
+    :help => replies.help(rules)
     :quit => replies.ok("BYE")
   }
 }
+
+fn Session.entry(self) -> edit Application fails Refusal { @current else fail Refusal.no_applicant }

@@ -5,7 +5,7 @@ import server/listener
 import ./protocol
 import ./replies
 import ./rules { Rules }
-import ./session
+import ./session { Session }
 
 const max_line_size = 1024
 
@@ -18,6 +18,7 @@ pub const options: listener.Options = listener.Options {
 
 pub fn handle_connection(edit connection: listener.Connection, rules: Rules) {
   connection.send(replies.greeting(rules))
+  var dialogue = Session()
   loop {
     connection.mark_idle()  // A shutdown doesn't wait for a connection that is between requests.
     line = connection.read_line(max_line_size) catch :too_long {
@@ -33,7 +34,7 @@ pub fn handle_connection(edit connection: listener.Connection, rules: Rules) {
       continue
     }
 
-    reply = session.run(rules, command) catch refusal { replies.refused(refusal) }
+    reply = dialogue.run(rules, command) catch refusal { replies.refused(refusal) }
     connection.send(reply)
     if command is :quit { return }
   }

@@ -1,0 +1,21 @@
+expect parse("\tgrade  maths b3 English C6 ") == :grade([("MATHS", :b3), ("ENGLISH", :c6)])
+
+expect parse("SITTING neco 2024 12ab")
+  == :sitting(Sitting { year: 2024, exam: "NECO", number: "12AB" })
+
+expect parse(each("", " ", "GRAID MATHS B3")) fails :unknown_command
+expect parse(each("GRADE", "GRADE MATHS", "GRADE MATHS B3 ENGLISH", "DROP MATHS")) fails :usage(_)
+expect parse(each("GRADE MATHS B4", "GRADE B3 MATHS")) fails :bad_grade
+
+expect parse(
+  "SITTING WAEC {each("24", "20244", "-2024", "2O24", "9".repeat(30))} 1"
+) fails :bad_year
+
+expect parse(each("APPLICANT Adé", "APPLICANT {"1".repeat(33)}")) fails :bad_word
+
+test "any line is a command or a refusal" (verb: Verb, rest: List<u8>) {
+  _ = parse(concat([verb.name, " ", rest])) catch reason {
+    expect reason != :unknown_command
+    return
+  }
+}
