@@ -2,7 +2,7 @@
 import ./combinations { covers, is_permitted }
 import ./matching
 import ./names { Code }
-import ./results { Result, Sitting }
+import ./results { Result, Sitting, best_first }
 import ./rules { Course, Requirement, Route }
 
 // `used[i]` is the result that fills the route's requirement i.
@@ -113,7 +113,7 @@ fn fill(requirements: [Requirement], sittings: [Sitting], results: [Result]) -> 
     every other: List<Result> { not fills_all(other, requirements, sittings, results) }
   }
 
-  held = results.filter(each => sittings.has(each.sitting)).sorted_by(each => Int(each.grade))
+  held = best_first(results, sittings)
   options = requirements.map(requirement => passed_subjects(requirement, held))
   picks = matching.find(options) else {
     prove every other: List<Result> { not fills_all(other, requirements, sittings, results) } by {

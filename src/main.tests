@@ -1,4 +1,5 @@
 // These tests run the real main on a simulated network and clock.
+import tasks
 import server/scenarios { checkpoint, send_sigterm, start, wait, write_bytes }
 
 const sample_rules: [u8] = embed "../rules.json"
@@ -27,6 +28,23 @@ test "a clerk is greeted, lists the courses and leaves" with scenarios {
     reply = write_bytes("a", "QUIT\nCOURSES\n", 1s)
     expect reply.bytes() == "OK BYE\r\n"
     expect reply.is_closed()
+  })
+}
+
+// Clerk 0's applicant has a credit in Economics. The others have the same number, and don't.
+fn check_economics(clerk: Int) -> Text {
+  name = "clerk-{clerk}"
+  connect(name)
+  _ = send(name, "APPLICANT ADA\nSITTING WAEC 2024 1\nGRADE ENGLISH A1 MATHS A1 CRS A1 IGBO A1\n")
+  _ = send(name, "GRADE ECONOMICS {if clerk == 0 { "C6" } else { "D7" }}\nREADBACK\n")
+  send(name, "CONFIRM\nCHECK ECONOMICS\n")
+}
+
+test "clerks who work at once each get their own applicant's answer" with scenarios {
+  with_server(() => {
+    answers = simulate(only: [], () => tasks.map_index(3, clerk => check_economics(clerk)))
+    expect answers[0].ends_with("OK QUALIFIED ADA ECONOMICS\r\n")
+    expect answers[1..].all(answer => answer.contains("OK NOT-QUALIFIED ADA ECONOMICS"))
   })
 }
 

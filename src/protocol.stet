@@ -12,6 +12,7 @@ pub type Command =
   | drop
   | read_back
   | confirm
+  | check(course: Code)
   | courses
   | rules(course: Code)
   | help
@@ -25,6 +26,7 @@ pub table Verb | usage: Str                                | purpose: Str {
   drop         | "DROP"                                    | "take that whole sitting out"
   readback     | "READBACK"                                | "read back every grade"
   confirm      | "CONFIRM"                                 | "agree that the read-back was right"
+  check        | "CHECK course"                            | "check the confirmed grades against a course"
   courses      | "COURSES"                                 | "list the courses"
   rules        | "RULES course"                            | "show what a course asks for"
   help         | "HELP"                                    | "list the commands, examinations and subjects"
@@ -50,6 +52,7 @@ pub fn parse(line: [u8]) -> Command fails Refusal {
     ["DROP"] => :drop
     ["READBACK"] => :read_back
     ["CONFIRM"] => :confirm
+    ["CHECK", course] => :check(parse_code(course))
     ["COURSES"] => :courses
     ["RULES", course] => :rules(parse_code(course))
     ["HELP"] => :help

@@ -1,5 +1,6 @@
 // Puts answers into words. A reply is any number of detail lines, and then one line that begins
 // with OK or ERR.
+import ./eligibility { Approval }
 import ./names { Code }
 import ./protocol { Verb }
 import ./refusal { Refusal }
@@ -48,4 +49,17 @@ pub fn read_back(applicant: Code, entered: [Result]) -> Text {
   }
 
   ok("READBACK {applicant} send CONFIRM if this is right", details)
+}
+
+pub fn qualified(applicant: Code, course: Course, approval: Approval) -> Text {
+  var details = List<Text>()
+  for i, requirement in approval.route.requirements {
+    details.push("USED {requirement.name}: {approval.used[i]}")
+  }
+
+  ok("QUALIFIED {applicant} {course.code}", details)
+}
+
+pub fn not_qualified(applicant: Code, course: Course, alternatives: [Code]) -> Text {
+  ok("NOT-QUALIFIED {applicant} {course.code}", alternatives.map(code => "ALTERNATIVE {code}"))
 }

@@ -28,3 +28,16 @@ pub fn sittings_of(results: [Result]) -> List<Sitting> {
   for each in results { sittings.push_unique(each.sitting) }
   sittings.sorted()
 }
+
+// The results from some sittings, best grade first. Ties are broken in full, so that the grades
+// that an answer names don't depend on the order of entry.
+pub fn best_first(results: [Result], sittings: [Sitting]) -> List<Result> {
+  claim every each in result { results.has(each) and sittings.has(each.sitting) }
+  claim every each in results {
+    if sittings.has(each.sitting) { result.has(each) }
+  }
+
+  results
+    .filter(each => sittings.has(each.sitting))
+    .sorted_by(each => (Int(each.grade), each.subject, each.sitting))
+}

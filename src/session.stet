@@ -1,9 +1,11 @@
 // One clerk's dialogue. Sessions share only the rules, which never change, and nothing here waits.
+import ./advice
 import ./application { Application }
+import ./eligibility
 import ./protocol { Command }
 import ./refusal { Refusal }
 import ./replies
-import ./rules { Rules }
+import ./rules { Course, Rules }
 
 pub type Session { current: Application? = none }
 
@@ -44,6 +46,7 @@ pub fn Session.run(edit self, rules: Rules, command: Command) -> Text fails Refu
       entry.confirm()
       replies.ok("CONFIRMED {entry.applicant}")
     }
+    :check(code) => check(@entry(), rules, rules.course(code))
     :courses => replies.courses(rules)
     :rules(code) => replies.course_rules(rules.course(code))
     :help => replies.help(rules)
@@ -52,3 +55,12 @@ pub fn Session.run(edit self, rules: Rules, command: Command) -> Text fails Refu
 }
 
 fn Session.entry(self) -> edit Application fails Refusal { @current else fail Refusal.no_applicant }
+
+fn check(entry: Application, rules: Rules, course: Course) -> Text fails Refusal {
+  confirmed = entry.confirmed_results()
+  if eligibility.approve(course, confirmed) is some(approval) {
+    return replies.qualified(entry.applicant, course, approval)
+  }
+
+  replies.not_qualified(entry.applicant, course, advice.alternatives(rules.courses, confirmed))
+}

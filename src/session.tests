@@ -1,3 +1,4 @@
+import random
 import ./rules_file
 
 const sample_rules: [u8] = embed "../rules.json"
@@ -83,4 +84,64 @@ test "HELP lists what the clerk may type" {
   help = last_reply("help")
   expect help.starts_with("COMMAND APPLICANT number - ")
   expect help.contains("\nEXAMS WAEC NECO NABTEB\nSUBJECTS ENGLISH MATHS ")
+}
+
+// The last reply to commands that follow the confirmation of some entries.
+fn ask(entries: Str, commands: Str) -> Text {
+  last_reply("{entries}\nREADBACK\nCONFIRM\n{commands}")
+}
+
+test "an approval names each grade and its sitting" {
+  expect ask(ada, "CHECK MICROBIOLOGY") == """
+    USED ENGLISH: ENGLISH B3 FROM NECO 2025 2510123456AB
+    USED MATHS: MATHS B3 FROM WAEC 2024 4250101001
+    USED PHYSICS: PHYSICS C6 FROM NECO 2025 2510123456AB
+    USED CHEMISTRY: CHEMISTRY C4 FROM WAEC 2024 4250101001
+    USED BIOLOGY: BIOLOGY B2 FROM WAEC 2024 4250101001
+    OK QUALIFIED ADA MICROBIOLOGY
+    """
+}
+
+test "nothing is checked until the latest grades are confirmed" {
+  expect last_reply("{ada}\nCHECK LAW").starts_with("ERR NOT-CONFIRMED ")
+  expect last_reply("{ada}\nREADBACK\nCHECK LAW").starts_with("ERR NOT-CONFIRMED ")
+  expect ask(ada, "GRADE CIVIC A1\nCONFIRM\nCHECK LAW").starts_with("ERR NOT-CONFIRMED ")
+}
+
+test "a failed check lists the courses that the same results satisfy" {
+  expect ask(ada, "CHECK MEDICINE") == """
+    ALTERNATIVE MICROBIOLOGY
+    ALTERNATIVE AGRICULTURE
+    OK NOT-QUALIFIED ADA MEDICINE
+    """
+}
+
+test "sittings that the university doesn't combine don't qualify together" {
+  reply = ask(ada.replace("NECO", "NABTEB"), "CHECK MICROBIOLOGY")
+  expect reply.contains("OK NOT-QUALIFIED ") and not reply.contains("ALTERNATIVE")
+}
+
+test "Law takes five credits at one sitting, or six at two" {
+  first = "APPLICANT ADA\nSITTING WAEC 2024 1\nGRADE ENGLISH C6 MATHS C6 LITERATURE C6 CRS C6"
+  second = "{first}\nSITTING WAEC 2024 2"
+  expect ask("{first}\nGRADE HISTORY C6", "CHECK LAW").ends_with("OK QUALIFIED ADA LAW")
+  expect ask("{second}\nGRADE HISTORY C6 CRS A1", "CHECK LAW").contains("OK NOT-QUALIFIED ")
+  expect ask("{second}\nGRADE HISTORY C6 ECONOMICS C6", "CHECK LAW")
+    .ends_with("OK QUALIFIED ADA LAW")
+}
+
+// Nearly every grade is the same, so that there are many ties for the order of entry to break.
+test "the whole answer is the same in any order of entry" (seed: u64) {
+  var rng = random.new(seed), entries = List<Text>()
+  for sitting in ["WAEC 2024 1", "WAEC 2024 2", "NECO 2024 1"] {
+    for subject in ["ENGLISH", "MATHS", "ECONOMICS", "LITERATURE", "CRS", "HISTORY", "CIVIC"] {
+      earned = if rng.below(5) == 0 { "F9" } else { "C6" }
+      if rng.below(2) == 0 { entries.push("SITTING {sitting}\nGRADE {subject} {earned}") }
+    }
+  }
+
+  question = each("CHECK LAW", "CHECK ECONOMICS")
+  in_order = ask("APPLICANT ADA\n{entries.join("\n")}", question)
+  rng.shuffle(edit entries)
+  expect ask("APPLICANT ADA\n{entries.join("\n")}", question) == in_order
 }
