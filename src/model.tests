@@ -76,6 +76,27 @@ fn can_finish(route: Route, entered: [Result], used: List<Result>) -> Bool {
   })
 }
 
+pub fn new_sitting(exam: Code) -> Sitting { Sitting { year: 2030, exam, number: "1" } }
+
+pub const new_sittings: List<Sitting> = exams.map(exam => new_sitting(exam))
+
+// Tries adding an A1 in every set of subjects, to each of the sittings in turn.
+pub fn fewest_new_grades(course: Course, entered: List<Result>, sittings: [Sitting]) -> Int {
+  var fewest = Int.max_value()
+  for sitting in Set.of(sittings) {
+    for bits in 0..(1 << subjects.size) {
+      var added = List<Result>()
+      for i, subject in subjects {
+        if ((bits >> i) & 1) == 1 { added.push(Result { sitting, subject, grade: :a1 }) }
+      }
+
+      if added.size < fewest and qualifies(course, entered + added) { fewest = added.size }
+    }
+  }
+
+  fewest
+}
+
 // ## For cases written by hand
 
 pub fn waec(year: Int, subject: Code, earned: Grade) -> Result {

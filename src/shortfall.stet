@@ -1,0 +1,79 @@
+// Finds the fewest new or better grades that would qualify an applicant for a course.
+//
+// It isn't enough to fill as many requirements as possible and report the rest. If a C5 in Maths
+// fills a choice group while a B3 in Maths is compulsory, then earning the B3 empties the group.
+// So every requirement is given a subject of its own, whether or not the applicant has passed it,
+// in the way that needs the fewest new grades.
+import graph
+import ./combinations
+import ./names { Code }
+import ./results { Result, Sitting, best_first }
+import ./rules { Course, Requirement, Route }
+
+// `held[i]` is the result that fills the route's requirement i, or none if that one is missing.
+pub data Shortfall { route: Route, sittings: List<Sitting>, held: List<Result?> }
+
+pub fn Shortfall.missing_count(self) -> Size { @held.count(each => each is none) }
+
+// The subjects that could fill a missing requirement, apart from those that another one needs.
+pub fn Shortfall.open_subjects(self, missing: Requirement) -> List<Code> {
+  missing.subjects.filter(subject => {
+    is_used = @held.any(each => each?.subject == subject)
+    is_reserved = @route.requirements.any(other => other != missing and other.subjects == [subject])
+    not is_used and not is_reserved
+  })
+}
+
+// Ties go to the earlier route, and then to fewer sittings.
+pub fn smallest(course: Course, results: [Result]) -> Shortfall {
+  var best: Shortfall? = none
+  for route in course.routes {
+    costs = CostTable(route.requirements)
+    for sittings in combinations.permitted(route, results) {
+      held = costs.assign(best_first(results, sittings))
+      if best is some(known) and known.missing_count() <= held.count(each => each is none) {
+        continue
+      }
+
+      best = Shortfall { route, sittings, held }
+    }
+  }
+
+  best else panic("a course has a route, and each route permits the empty combination")
+}
+
+// The cost of giving each requirement (a row) each subject (a column), with no results to draw on.
+type CostTable { requirements: [Requirement], subjects: List<Code>, costs: List<u32> }
+
+const already_held: u32 = 0
+const new_grade: u32 = 1
+const forbidden: u32 = 1 << 30
+
+fn CostTable.new(requirements: [Requirement]) -> CostTable {
+  subjects = Set.of(requirements.flat_map(requirement => requirement.subjects)).keys()
+  costs = requirements.flat_map(requirement => {
+    subjects.map(subject => if requirement.subjects.has(subject) { new_grade } else { forbidden })
+  })
+
+  CostTable { requirements, subjects, costs }
+}
+
+fn CostTable.assign(self, available: [Result]) -> List<Result?> {
+  var costs = copy @costs
+  for each in available {
+    column = @subjects.find(each.subject) else continue
+    for row, requirement in @requirements {
+      edit cost = costs[row * @subjects.size + column]
+      if cost == new_grade and each.grade.is_at_least(requirement.minimum) { cost = already_held }
+    }
+  }
+
+  columns = graph.min_cost_assignment(@requirements.size, @subjects.size, costs)
+  List.filled_by(@requirements.size, row => {
+    column = Int(columns[row] else panic("a route has a subject for each requirement"))
+    if costs[row * @subjects.size + column] == forbidden { panic("every route can be met") }
+    available.first_where(each => {
+      each.subject == @subjects[column] and each.grade.is_at_least(@requirements[row].minimum)
+    })
+  })
+}

@@ -1,0 +1,68 @@
+import ./grade { Grade }
+import ./model { course_of, waec }
+
+fn missing_subjects(gap: Shortfall) -> List<Text> {
+  missing_requirements(gap).map(missing => gap.open_subjects(missing).join(" "))
+}
+
+fn missing_requirements(gap: Shortfall) -> List<Requirement> {
+  var missing = List<Requirement>()
+  for i, requirement in gap.route.requirements {
+    if gap.held[i] is none { missing.push(requirement) }
+  }
+
+  missing
+}
+
+// Every way to follow the advice: a different subject for each missing requirement, at the lowest
+// grade that it allows.
+fn ways_to_follow(gap: Shortfall, sitting: Sitting) -> List<List<Result>> {
+  var ways: List<List<Result>> = [[]]
+  for missing in missing_requirements(gap) {
+    ways = ways.flat_map(way => {
+      gap.open_subjects(missing)
+        .filter(subject => way.all(each => each.subject != subject))
+        .map(subject => way + [Result { sitting, subject, grade: missing.minimum }])
+    })
+  }
+
+  ways
+}
+
+test "a subject that has to be improved isn't also counted in a group" {
+  course = course_of(1, [(["A"], :b3), (["A", "B", "C"], :c6)])
+  expect missing_subjects(smallest(course, [waec(2024, "A", :c5)])) == ["A", "B C"]
+}
+
+test "a subject that's in use isn't suggested again" {
+  course = course_of(1, [(["A", "C"], :c6), (["A", "B"], :c6), (["A", "B"], :c6)])
+  expect missing_subjects(smallest(course, [waec(2024, "A", :a1), waec(2024, "B", :a1)])) == ["C"]
+}
+
+test "everything is missing if no sitting is of an examination that the course takes" {
+  neco = Result {
+    sitting: Sitting { year: 2024, exam: "NECO", number: "1" },
+    subject: "A",
+    grade: :a1,
+  }
+
+  expect missing_subjects(smallest(course_of(2, [(["A"], :c6)]), [neco])) == ["A"]
+}
+
+test "the missing grades would be enough, and no fewer would" {
+  for seed in 0..1000 {
+    (course, entered) = model.random_case(u64(seed))
+    gap = smallest(course, entered)
+    expect gap.missing_count() == model.fewest_new_grades(
+      course,
+      entered,
+      entered.map(each => each.sitting) + model.new_sittings,
+    )
+
+    sitting = gap.sittings.first() else model.new_sitting(gap.route.exam_groups[0][0])
+    ways = ways_to_follow(gap, sitting)
+    held = gap.held.filter_map(each => each)
+    expect held.all(each => entered.has(each))
+    expect not ways.is_empty() and ways.all(way => model.qualifies(course, held + way))
+  }
+}
