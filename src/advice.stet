@@ -3,6 +3,7 @@ import ./eligibility { approve }
 import ./names { Code }
 import ./results { Result }
 import ./rules { Course }
+import ./shortfall { Shortfall }
 
 // The courses that the results do satisfy.
 pub fn alternatives(courses: [Course], results: [Result]) -> List<Code> {
@@ -20,4 +21,19 @@ pub fn alternatives(courses: [Course], results: [Result]) -> List<Code> {
   }
 
   codes
+}
+
+pub data NearMiss { course: Code, gap: Shortfall }
+
+// The other courses that the results don't satisfy, with the fewest missing grades first.
+pub fn nearest(courses: [Course], failed: Code, results: [Result]) -> List<NearMiss> {
+  var misses = List<NearMiss>()
+  for course in courses {
+    if course.code != failed and approve(course, results) is none {
+      misses.push(NearMiss { course: course.code, gap: shortfall.smallest(course, results) })
+    }
+  }
+
+  misses.sort_by(miss => miss.gap.missing_count())
+  misses
 }

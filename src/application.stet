@@ -9,7 +9,8 @@ import ./results { Result, Sitting, sittings_of }
 // limit.
 const max_sittings = 10
 
-type Stage = entering | read_back | confirmed
+// Advice mode is part of the last stage, so that it can't outlive the grades that it's about.
+type Stage = entering | read_back | confirmed(advising_on: Code?)
 
 pub type Application {
   pub readonly applicant: Code,
@@ -21,7 +22,7 @@ pub type Application {
   // Any change to the results has to be read back and confirmed again.
   claim @stage is :entering or @results == @last_read_back
   claim every method except [confirm] {
-    if @stage is :confirmed { old @stage is :confirmed and @results == old @results }
+    if @stage is :confirmed(_) { old @stage is :confirmed(_) and @results == old @results }
   }
 
 pub fn Application.new(applicant: Code) -> Application {
@@ -89,16 +90,30 @@ pub fn Application.read_back(edit self) -> List<Result> fails Refusal {
 
 pub fn Application.confirm(edit self) fails Refusal {
   claim succeeds == (old @stage is not :entering)
-  claim if succeeds { @stage is :confirmed }
+  claim if succeeds { @stage is :confirmed(_) }
 
   if @stage is :entering { fail Refusal.not_read_back }
-  @stage = :confirmed
+  @stage = :confirmed(none)
 }
 
 pub fn Application.confirmed_results(self) -> [Result] fails Refusal {
-  claim succeeds == (@stage is :confirmed)
+  claim succeeds == (@stage is :confirmed(_))
   claim if succeeds { result == @last_read_back }
 
-  if @stage is not :confirmed { fail Refusal.not_confirmed }
+  if @stage is not :confirmed(_) { fail Refusal.not_confirmed }
   @results
+}
+
+// ## Advice mode
+
+// A failed check opens advice mode, and one that passes closes it.
+pub fn Application.record_verdict(edit self, course: Code, is_qualified: Bool) {
+  require @stage is :confirmed(_)
+
+  @stage = :confirmed(if is_qualified { none } else { course })
+}
+
+pub fn Application.failed_course(self) -> Code fails Refusal {
+  :confirmed(some(course)) = @stage else fail Refusal.no_advice
+  course
 }

@@ -13,6 +13,7 @@ pub type Command =
   | read_back
   | confirm
   | check(course: Code)
+  | nearest
   | courses
   | rules(course: Code)
   | help
@@ -27,6 +28,7 @@ pub table Verb | usage: Str                                | purpose: Str {
   readback     | "READBACK"                                | "read back every grade"
   confirm      | "CONFIRM"                                 | "agree that the read-back was right"
   check        | "CHECK course"                            | "check the confirmed grades against a course"
+  nearest      | "NEAREST"                                 | "advice: what each other course lacks"
   courses      | "COURSES"                                 | "list the courses"
   rules        | "RULES course"                            | "show what a course asks for"
   help         | "HELP"                                    | "list the commands, examinations and subjects"
@@ -53,6 +55,7 @@ pub fn parse(line: [u8]) -> Command fails Refusal {
     ["READBACK"] => :read_back
     ["CONFIRM"] => :confirm
     ["CHECK", course] => :check(parse_code(course))
+    ["NEAREST"] => :nearest
     ["COURSES"] => :courses
     ["RULES", course] => :rules(parse_code(course))
     ["HELP"] => :help

@@ -19,6 +19,7 @@ pub type Refusal =
   | no_grades
   | not_read_back
   | not_confirmed
+  | no_advice
 
 // A word for programs, and then an explanation for the clerk.
 pub fn Refusal.message(self) -> Text {
@@ -40,5 +41,6 @@ pub fn Refusal.message(self) -> Text {
     :no_grades => "NO-GRADES there's nothing to read back"
     :not_read_back => "NOT-READ-BACK send READBACK first"
     :not_confirmed => "NOT-CONFIRMED the grades have to be read back and confirmed first"
+    :no_advice => "NO-ADVICE advice mode opens when a CHECK fails"
   }
 }

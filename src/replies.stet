@@ -1,11 +1,13 @@
 // Puts answers into words. A reply is any number of detail lines, and then one line that begins
 // with OK or ERR.
+import ./advice { NearMiss }
 import ./eligibility { Approval }
 import ./names { Code }
 import ./protocol { Verb }
 import ./refusal { Refusal }
 import ./results { Result, sittings_of }
-import ./rules { Course, Rules }
+import ./rules { Course, Requirement, Rules }
+import ./shortfall { Shortfall }
 
 pub fn ok(summary: Str, details: [Text] = []) -> Text {
   details.map(detail => "{detail}\r\n").join("") + "OK {summary}\r\n"
@@ -29,10 +31,7 @@ pub fn course_rules(course: Course) -> Text {
   for index, route in course.routes {
     exams = route.exam_groups.map(group => group.join("+")).join(" ")
     details.push("ROUTE {index + 1} MAX-SITTINGS {route.max_sittings} EXAMS {exams}")
-    for requirement in route.requirements {
-      subjects = requirement.subjects.join(" ")
-      details.push("NEEDS {requirement.name} {requirement.minimum} IN {subjects}")
-    }
+    for requirement in route.requirements { details.push("NEEDS {describe(requirement)}") }
   }
 
   ok("RULES {course.code}", details)
@@ -60,6 +59,39 @@ pub fn qualified(applicant: Code, course: Course, approval: Approval) -> Text {
   ok("QUALIFIED {applicant} {course.code}", details)
 }
 
-pub fn not_qualified(applicant: Code, course: Course, alternatives: [Code]) -> Text {
-  ok("NOT-QUALIFIED {applicant} {course.code}", alternatives.map(code => "ALTERNATIVE {code}"))
+pub fn not_qualified(
+  applicant: Code,
+  course: Course,
+  gap: Shortfall,
+  alternatives: [Code],
+) -> Text {
+  details = held_lines(gap) + missing_lines(gap) + alternatives.map(code => "ALTERNATIVE {code}")
+  ok("NOT-QUALIFIED {applicant} {course.code} advice is open: send NEAREST for more", details)
+}
+
+pub fn nearest(misses: [NearMiss]) -> Text {
+  var details = List<Text>()
+  for miss in misses {
+    details.push("SHORT {miss.course} BY {miss.gap.missing_count()}")
+    details.append(missing_lines(miss.gap))
+  }
+
+  ok("NEAREST", details)
+}
+
+fn held_lines(gap: Shortfall) -> List<Text> {
+  var lines = List<Text>()
+  for i, requirement in gap.route.requirements {
+    if gap.held[i] is some(held) { lines.push("HAVE {requirement.name}: {held}") }
+  }
+
+  lines
+}
+
+fn missing_lines(gap: Shortfall) -> List<Text> {
+  gap.missing().map(requirement => "MISSING {describe(requirement)}")
+}
+
+fn describe(requirement: Requirement) -> Text {
+  "{requirement.name}: {requirement.minimum} IN {requirement.subjects.join(" ")}"
 }

@@ -6,6 +6,7 @@ import ./protocol { Command }
 import ./refusal { Refusal }
 import ./replies
 import ./rules { Course, Rules }
+import ./shortfall
 
 pub type Session { current: Application? = none }
 
@@ -46,7 +47,8 @@ pub fn Session.run(edit self, rules: Rules, command: Command) -> Text fails Refu
       entry.confirm()
       replies.ok("CONFIRMED {entry.applicant}")
     }
-    :check(code) => check(@entry(), rules, rules.course(code))
+    :check(code) => check(edit @entry(), rules, rules.course(code))
+    :nearest => list_nearest(@entry(), rules)
     :courses => replies.courses(rules)
     :rules(code) => replies.course_rules(rules.course(code))
     :help => replies.help(rules)
@@ -56,11 +58,24 @@ pub fn Session.run(edit self, rules: Rules, command: Command) -> Text fails Refu
 
 fn Session.entry(self) -> edit Application fails Refusal { @current else fail Refusal.no_applicant }
 
-fn check(entry: Application, rules: Rules, course: Course) -> Text fails Refusal {
+fn check(edit entry: Application, rules: Rules, course: Course) -> Text fails Refusal {
   confirmed = entry.confirmed_results()
-  if eligibility.approve(course, confirmed) is some(approval) {
-    return replies.qualified(entry.applicant, course, approval)
+  verdict = eligibility.approve(course, confirmed)
+  reply = match verdict {
+    some(approval) => replies.qualified(entry.applicant, course, approval)
+    none => replies.not_qualified(
+      entry.applicant,
+      course,
+      shortfall.smallest(course, confirmed),
+      advice.alternatives(rules.courses, confirmed),
+    )
   }
 
-  replies.not_qualified(entry.applicant, course, advice.alternatives(rules.courses, confirmed))
+  entry.record_verdict(course.code, is_qualified: verdict is not none)
+  reply
+}
+
+fn list_nearest(entry: Application, rules: Rules) -> Text fails Refusal {
+  failed = entry.failed_course()
+  replies.nearest(advice.nearest(rules.courses, failed, entry.confirmed_results()))
 }

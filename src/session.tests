@@ -17,11 +17,11 @@ fn last_reply(script: Str) -> Text {
 test "RULES shows what a course asks for" {
   expect last_reply("rules agriculture") == """
     ROUTE 1 MAX-SITTINGS 2 EXAMS WAEC+NECO NABTEB
-    NEEDS ENGLISH C6 IN ENGLISH
-    NEEDS MATHS C6 IN MATHS
-    NEEDS CHEMISTRY C6 IN CHEMISTRY
-    NEEDS LIFE-SCIENCE C6 IN BIOLOGY AGRIC
-    NEEDS RELATED C6 IN PHYSICS BIOLOGY GEOGRAPHY ECONOMICS
+    NEEDS ENGLISH: C6 IN ENGLISH
+    NEEDS MATHS: C6 IN MATHS
+    NEEDS CHEMISTRY: C6 IN CHEMISTRY
+    NEEDS LIFE-SCIENCE: C6 IN BIOLOGY AGRIC
+    NEEDS RELATED: C6 IN PHYSICS BIOLOGY GEOGRAPHY ECONOMICS
     OK RULES AGRICULTURE
     """
   expect last_reply("RULES MAGIC").starts_with("ERR UNKNOWN-COURSE ")
@@ -108,12 +108,43 @@ test "nothing is checked until the latest grades are confirmed" {
   expect ask(ada, "GRADE CIVIC A1\nCONFIRM\nCHECK LAW").starts_with("ERR NOT-CONFIRMED ")
 }
 
-test "a failed check lists the courses that the same results satisfy" {
+test "a failed check lists what's missing, and the courses that the same results satisfy" {
   expect ask(ada, "CHECK MEDICINE") == """
+    HAVE ENGLISH: ENGLISH C5 FROM WAEC 2024 4250101001
+    HAVE MATHS: MATHS B3 FROM WAEC 2024 4250101001
+    HAVE CHEMISTRY: CHEMISTRY C4 FROM WAEC 2024 4250101001
+    HAVE BIOLOGY: BIOLOGY B2 FROM WAEC 2024 4250101001
+    MISSING PHYSICS: C6 IN PHYSICS
     ALTERNATIVE MICROBIOLOGY
     ALTERNATIVE AGRICULTURE
-    OK NOT-QUALIFIED ADA MEDICINE
+    OK NOT-QUALIFIED ADA MEDICINE advice is open: send NEAREST for more
     """
+}
+
+test "NEAREST ranks the other courses by what they lack" {
+  bayo = "APPLICANT BAYO\nSITTING WAEC 2024 1\nGRADE ENGLISH C6 MATHS C4 ECONOMICS B2 CRS C6 CHEMISTRY C6"
+  expect ask(bayo, "CHECK MEDICINE\nNEAREST") == """
+    SHORT AGRICULTURE BY 1
+    MISSING LIFE-SCIENCE: C6 IN BIOLOGY AGRIC
+    SHORT LAW BY 1
+    MISSING LITERATURE: C6 IN LITERATURE
+    SHORT MICROBIOLOGY BY 2
+    MISSING PHYSICS: C6 IN PHYSICS
+    MISSING BIOLOGY: C6 IN BIOLOGY
+    SHORT CIVIL-ENG BY 3
+    MISSING MATHS: B3 IN MATHS
+    MISSING PHYSICS: C6 IN PHYSICS
+    MISSING TECHNICAL: C6 IN FURTHER-MATHS TECHNICAL-DRAWING GEOGRAPHY
+    OK NEAREST
+    """
+}
+
+test "advice mode lasts from a failed check until a pass, a change or the next applicant" {
+  expect ask(ada, "NEAREST").starts_with("ERR NO-ADVICE ")
+  expect ask(ada, "CHECK LAW\nRULES LAW\nCHECK MAGIC\nNEAREST").ends_with("OK NEAREST")
+
+  ending = each("CHECK AGRICULTURE", "GRADE CRS A1\nREADBACK\nCONFIRM", "DROP", "APPLICANT BAYO")
+  expect ask(ada, "CHECK LAW\n{ending}\nNEAREST").starts_with("ERR NO-ADVICE ")
 }
 
 test "sittings that the university doesn't combine don't qualify together" {
@@ -140,7 +171,7 @@ test "the whole answer is the same in any order of entry" (seed: u64) {
     }
   }
 
-  question = each("CHECK LAW", "CHECK ECONOMICS")
+  question = each("CHECK LAW", "CHECK ECONOMICS", "CHECK MEDICINE\nNEAREST")
   in_order = ask("APPLICANT ADA\n{entries.join("\n")}", question)
   rng.shuffle(edit entries)
   expect ask("APPLICANT ADA\n{entries.join("\n")}", question) == in_order

@@ -15,8 +15,19 @@ pub data Shortfall { route: Route, sittings: List<Sitting>, held: List<Result?> 
 
 pub fn Shortfall.missing_count(self) -> Size { @held.count(each => each is none) }
 
-// The subjects that could fill a missing requirement, apart from those that another one needs.
-pub fn Shortfall.open_subjects(self, missing: Requirement) -> List<Code> {
+// The missing requirements, each without the subjects that another one has to have.
+pub fn Shortfall.missing(self) -> List<Requirement> {
+  var missing = List<Requirement>()
+  for i, requirement in @route.requirements {
+    if @held[i] is none {
+      missing.push(Requirement { ..requirement, subjects: @open_subjects(requirement) })
+    }
+  }
+
+  missing
+}
+
+fn Shortfall.open_subjects(self, missing: Requirement) -> List<Code> {
   missing.subjects.filter(subject => {
     is_used = @held.any(each => each?.subject == subject)
     is_reserved = @route.requirements.any(other => other != missing and other.subjects == [subject])

@@ -1,26 +1,16 @@
-import ./grade { Grade }
 import ./model { course_of, waec }
 
 fn missing_subjects(gap: Shortfall) -> List<Text> {
-  missing_requirements(gap).map(missing => gap.open_subjects(missing).join(" "))
-}
-
-fn missing_requirements(gap: Shortfall) -> List<Requirement> {
-  var missing = List<Requirement>()
-  for i, requirement in gap.route.requirements {
-    if gap.held[i] is none { missing.push(requirement) }
-  }
-
-  missing
+  gap.missing().map(missing => missing.subjects.join(" "))
 }
 
 // Every way to follow the advice: a different subject for each missing requirement, at the lowest
 // grade that it allows.
 fn ways_to_follow(gap: Shortfall, sitting: Sitting) -> List<List<Result>> {
   var ways: List<List<Result>> = [[]]
-  for missing in missing_requirements(gap) {
+  for missing in gap.missing() {
     ways = ways.flat_map(way => {
-      gap.open_subjects(missing)
+      missing.subjects
         .filter(subject => way.all(each => each.subject != subject))
         .map(subject => way + [Result { sitting, subject, grade: missing.minimum }])
     })
