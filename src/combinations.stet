@@ -1,4 +1,5 @@
 // Which of an applicant's sittings may count together.
+import ./names { Code }
 import ./results { Result, Sitting, sittings_of }
 import ./rules { Route }
 
@@ -44,8 +45,18 @@ pub fn permitted(route: Route, results: [Result]) -> List<List<Sitting>> {
   found
 }
 
+// The examinations that may count together with these sittings.
+pub fn exams_that_join(route: Route, sittings: [Sitting]) -> List<Code> {
+  groups = route.exam_groups.filter(group => are_all_in(group, sittings))
+  Set.of(groups.flat_map(group => group)).keys()
+}
+
 fn has_one_group(route: Route, sittings: [Sitting]) -> Bool {
-  route.exam_groups.any(group => sittings.all(sitting => group.has(sitting.exam)))
+  route.exam_groups.any(group => are_all_in(group, sittings))
+}
+
+fn are_all_in(group: [Code], sittings: [Sitting]) -> Bool {
+  sittings.all(sitting => group.has(sitting.exam))
 }
 
 fn subsets(sittings: [Sitting], max_size: Size) -> List<List<Sitting>> {

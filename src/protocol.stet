@@ -14,6 +14,7 @@ pub type Command =
   | confirm
   | check(course: Code)
   | nearest
+  | resit
   | courses
   | rules(course: Code)
   | help
@@ -29,6 +30,7 @@ pub table Verb | usage: Str                                | purpose: Str {
   confirm      | "CONFIRM"                                 | "agree that the read-back was right"
   check        | "CHECK course"                            | "check the confirmed grades against a course"
   nearest      | "NEAREST"                                 | "advice: what each other course lacks"
+  resit        | "RESIT"                                   | "advice: what to pass at one new sitting"
   courses      | "COURSES"                                 | "list the courses"
   rules        | "RULES course"                            | "show what a course asks for"
   help         | "HELP"                                    | "list the commands, examinations and subjects"
@@ -56,6 +58,7 @@ pub fn parse(line: [u8]) -> Command fails Refusal {
     ["CONFIRM"] => :confirm
     ["CHECK", course] => :check(parse_code(course))
     ["NEAREST"] => :nearest
+    ["RESIT"] => :resit
     ["COURSES"] => :courses
     ["RULES", course] => :rules(parse_code(course))
     ["HELP"] => :help

@@ -7,7 +7,7 @@ import ./protocol { Verb }
 import ./refusal { Refusal }
 import ./results { Result, sittings_of }
 import ./rules { Course, Requirement, Rules }
-import ./shortfall { Shortfall }
+import ./shortfall { Resit, Shortfall }
 
 pub fn ok(summary: Str, details: [Text] = []) -> Text {
   details.map(detail => "{detail}\r\n").join("") + "OK {summary}\r\n"
@@ -66,7 +66,7 @@ pub fn not_qualified(
   alternatives: [Code],
 ) -> Text {
   details = held_lines(gap) + missing_lines(gap) + alternatives.map(code => "ALTERNATIVE {code}")
-  ok("NOT-QUALIFIED {applicant} {course.code} advice is open: send NEAREST for more", details)
+  ok("NOT-QUALIFIED {applicant} {course.code} advice is open: send NEAREST or RESIT", details)
 }
 
 pub fn nearest(misses: [NearMiss]) -> Text {
@@ -77,6 +77,11 @@ pub fn nearest(misses: [NearMiss]) -> Text {
   }
 
   ok("NEAREST", details)
+}
+
+pub fn resit(course: Course, plan: Resit) -> Text {
+  details = held_lines(plan.gap) + missing_lines(plan.gap) + ["EXAMS {plan.exams.join(" ")}"]
+  ok("RESIT {course.code} pass what's missing at one sitting of any of those", details)
 }
 
 fn held_lines(gap: Shortfall) -> List<Text> {

@@ -49,6 +49,7 @@ pub fn Session.run(edit self, rules: Rules, command: Command) -> Text fails Refu
     }
     :check(code) => check(edit @entry(), rules, rules.course(code))
     :nearest => list_nearest(@entry(), rules)
+    :resit => advise_resit(@entry(), rules)
     :courses => replies.courses(rules)
     :rules(code) => replies.course_rules(rules.course(code))
     :help => replies.help(rules)
@@ -78,4 +79,9 @@ fn check(edit entry: Application, rules: Rules, course: Course) -> Text fails Re
 fn list_nearest(entry: Application, rules: Rules) -> Text fails Refusal {
   failed = entry.failed_course()
   replies.nearest(advice.nearest(rules.courses, failed, entry.confirmed_results()))
+}
+
+fn advise_resit(entry: Application, rules: Rules) -> Text fails Refusal {
+  course = rules.course(entry.failed_course())
+  replies.resit(course, shortfall.plan_resit(course, entry.confirmed_results()))
 }

@@ -117,7 +117,7 @@ test "a failed check lists what's missing, and the courses that the same results
     MISSING PHYSICS: C6 IN PHYSICS
     ALTERNATIVE MICROBIOLOGY
     ALTERNATIVE AGRICULTURE
-    OK NOT-QUALIFIED ADA MEDICINE advice is open: send NEAREST for more
+    OK NOT-QUALIFIED ADA MEDICINE advice is open: send NEAREST or RESIT
     """
 }
 
@@ -171,8 +171,23 @@ test "the whole answer is the same in any order of entry" (seed: u64) {
     }
   }
 
-  question = each("CHECK LAW", "CHECK ECONOMICS", "CHECK MEDICINE\nNEAREST")
+  question = each("CHECK LAW", "CHECK ECONOMICS", "CHECK MEDICINE\nNEAREST", "CHECK LAW\nRESIT")
   in_order = ask("APPLICANT ADA\n{entries.join("\n")}", question)
   rng.shuffle(edit entries)
   expect ask("APPLICANT ADA\n{entries.join("\n")}", question) == in_order
+}
+
+test "RESIT keeps only the sittings that leave room for a new one" {
+  expect ask(ada, "RESIT").starts_with("ERR NO-ADVICE ")
+  expect ask(ada, "CHECK CIVIL-ENG").count("MISSING") == 1
+  expect ask(ada, "CHECK CIVIL-ENG\nRESIT") == """
+    HAVE ENGLISH: ENGLISH C5 FROM WAEC 2024 4250101001
+    HAVE MATHS: MATHS B3 FROM WAEC 2024 4250101001
+    HAVE CHEMISTRY: CHEMISTRY C4 FROM WAEC 2024 4250101001
+    MISSING PHYSICS: C6 IN PHYSICS
+    MISSING TECHNICAL: C6 IN FURTHER-MATHS TECHNICAL-DRAWING GEOGRAPHY
+    EXAMS WAEC NECO NABTEB
+    OK RESIT CIVIL-ENG pass what's missing at one sitting of any of those
+    """
+  expect ask(ada, "CHECK MEDICINE\nRESIT").count("MISSING") == 5
 }

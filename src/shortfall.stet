@@ -35,17 +35,32 @@ fn Shortfall.open_subjects(self, missing: Requirement) -> List<Code> {
   })
 }
 
-// Ties go to the earlier route, and then to fewer sittings.
+// What the applicant's closest permitted combination lacks.
 pub fn smallest(course: Course, results: [Result]) -> Shortfall {
+  search(course, results, new_sittings: 0)
+}
+
+// What to pass in one new sitting, which may be of any of `exams`.
+pub data Resit { gap: Shortfall, exams: List<Code> }
+
+// The new sitting counts toward the course's limit, so it may push an old one out, and then the
+// applicant has to pass more than what `smallest` finds missing.
+pub fn plan_resit(course: Course, results: [Result]) -> Resit {
+  gap = search(course, results, new_sittings: 1)
+  Resit { gap, exams: combinations.exams_that_join(gap.route, gap.sittings) }
+}
+
+// Whatever is missing will take `new_sittings` more sittings. Ties go to the earlier route, and
+// then to fewer sittings.
+fn search(course: Course, results: [Result], new_sittings: Size) -> Shortfall {
   var best: Shortfall? = none
   for route in course.routes {
     costs = CostTable(route.requirements)
     for sittings in combinations.permitted(route, results) {
       held = costs.assign(best_first(results, sittings))
-      if best is some(known) and known.missing_count() <= held.count(each => each is none) {
-        continue
-      }
-
+      missing = held.count(each => each is none)
+      if missing > 0 and sittings.size + new_sittings > route.max_sittings { continue }
+      if best is some(known) and known.missing_count() <= missing { continue }
       best = Shortfall { route, sittings, held }
     }
   }

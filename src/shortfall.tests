@@ -39,6 +39,11 @@ test "everything is missing if no sitting is of an examination that the course t
   expect missing_subjects(smallest(course_of(2, [(["A"], :c6)]), [neco])) == ["A"]
 }
 
+test "an applicant who already qualifies has nothing to resit" {
+  course = course_of(1, [(["A"], :c6)])
+  expect plan_resit(course, [waec(2024, "A", :c6)]).gap.missing_count() == 0
+}
+
 test "the missing grades would be enough, and no fewer would" {
   for seed in 0..1000 {
     (course, entered) = model.random_case(u64(seed))
@@ -54,5 +59,18 @@ test "the missing grades would be enough, and no fewer would" {
     held = gap.held.filter_map(each => each)
     expect held.all(each => entered.has(each))
     expect not ways.is_empty() and ways.all(way => model.qualifies(course, held + way))
+  }
+}
+
+test "every way of following a resit plan qualifies, and no smaller resit does" {
+  for seed in 0..1000 {
+    (course, entered) = model.random_case(u64(seed))
+    plan = plan_resit(course, entered)
+    expect plan.gap.missing_count() == model.fewest_new_grades(course, entered, model.new_sittings)
+    expect not plan.exams.is_empty()
+    for exam in plan.exams {
+      ways = ways_to_follow(plan.gap, model.new_sitting(exam))
+      expect not ways.is_empty() and ways.all(way => model.qualifies(course, entered + way))
+    }
   }
 }
