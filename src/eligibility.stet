@@ -2,7 +2,7 @@
 import ./combinations { covers, is_permitted }
 import ./matching
 import ./names { Code }
-import ./results { Result, Sitting, best_first }
+import ./results { Result, Sitting, best_first, sittings_of }
 import ./rules { Course, Requirement, Route }
 
 // `used[i]` is the result that fills the route's requirement i.
@@ -81,6 +81,17 @@ fn approve_by(route: Route, results: [Result]) -> Approval? {
       not (is_permitted(route, other.sittings)
         and fills_all(other.used, route.requirements, other.sittings, results))
     }
+  }
+
+  // Most routes fail even with every sitting, and then no combination needs to be tried.
+  if fill(route.requirements, sittings_of(results), results) is none {
+    prove every other: Approval {
+      if fills_all(other.used, route.requirements, other.sittings, results) {
+        fills_all(other.used, route.requirements, sittings_of(results), results)
+      }
+    }
+
+    return none
   }
 
   permitted = combinations.permitted(route, results)

@@ -12,8 +12,11 @@ pub type Session { current: Application? = none }
 
 pub fn Session.new() -> Session { Session {} }
 
-// Returns the reply.
-pub fn Session.run(edit self, rules: Rules, command: Command) -> Text fails Refusal {
+pub fn Session.reply_to(edit self, rules: Rules, command: Command) -> Text {
+  @run(rules, command) catch reason { replies.refused(reason) }
+}
+
+fn Session.run(edit self, rules: Rules, command: Command) -> Text fails Refusal {
   match command {
     :applicant(number) => {
       @current = Application(number)

@@ -7,9 +7,7 @@ const sample_rules: [u8] = embed "../rules.json"
 fn last_reply(script: Str) -> Text {
   rules = rules_file.parse(sample_rules)
   var dialogue = Session(), reply = ""
-  for line in script.lines() {
-    reply = dialogue.run(rules, protocol.parse(line)) catch refusal { replies.refused(refusal) }
-  }
+  for line in script.lines() { reply = dialogue.reply_to(rules, protocol.parse(line)) }
 
   reply.lines().join("\n")
 }

@@ -56,7 +56,11 @@ fn search(course: Course, results: [Result], new_sittings: Size) -> Shortfall {
   var best: Shortfall? = none
   for route in course.routes {
     costs = CostTable(route.requirements)
+
+    // No combination can do better than all of the sittings together.
+    lower_bound = costs.assign(results).count(each => each is none)
     for sittings in combinations.permitted(route, results) {
+      if best is some(known) and known.missing_count() <= lower_bound { break }
       held = costs.assign(best_first(results, sittings))
       missing = held.count(each => each is none)
       if missing > 0 and sittings.size + new_sittings > route.max_sittings { continue }

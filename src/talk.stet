@@ -1,8 +1,9 @@
 // Handles one connection: it reads each line, and sends the reply.
+import cores
 import net
 import tasks
 import server/listener
-import ./protocol
+import ./protocol { Command }
 import ./replies
 import ./rules { Rules }
 import ./session { Session }
@@ -13,6 +14,7 @@ pub const options: listener.Options = listener.Options {
   idle_timeout: 30m,  // A clerk may stop to talk to the applicant.
   shutdown_timeout: 4s,
   files_per_connection: 0,
+  memory_per_connection: 256 << 10,
   limits: tasks.Limits { cpu: :per_slice(10s), memory: 16 << 20 },
 }
 
@@ -34,10 +36,25 @@ pub fn handle_connection(edit connection: listener.Connection, rules: Rules) {
       continue
     }
 
-    reply = dialogue.run(rules, command) catch refusal { replies.refused(refusal) }
-    connection.send(reply)
+    connection.send(answer(edit dialogue, rules, command))
     if command is :quit { return }
   }
+}
+
+// A search of every course can take seconds, so it runs on another thread, and other clerks carry
+// on.
+fn answer(edit dialogue: Session, rules: Rules, command: Command) -> Text {
+  if command is not :check(_) | :nearest | :resit { return dialogue.reply_to(rules, command) }
+
+  // Only a shutdown cancels this.
+  (updated, reply) = cores.compute(() => {
+    var draft = copy dialogue
+    text = draft.reply_to(rules, command)
+    (draft, text)
+  }) else fail listener.EndReason.draining
+
+  dialogue = updated
+  reply
 }
 
 // The listener calls this whenever a connection ends, unless handle_connection returned normally.

@@ -1,28 +1,88 @@
-// Tries the built server on real sockets. It runs in an empty folder, with the program's path in
-// PROGRAM and a free port in PORT.
+// Tries the built server on real sockets, with many clerks and with a large university. It runs in
+// an empty folder, with the program's path in PROGRAM and a free port in PORT.
 import exec
 import io
 import net
 import settings
 
 const sample_rules: [u8] = embed "../rules.json"
+const course_count = 200
+const subject_count = 80
 
 fn main() {
-  program = Env.get("PROGRAM") else panic("PROGRAM isn't set")
   port = settings.port("PORT") else panic("PORT isn't set")
-  io.save("rules.json", sample_rules)
+  with_server(port, sample_rules, () => many_clerks(port))
+  with_server(port, large_rules(), () => largest_applicant(port))
+}
+
+fn many_clerks(port: net.Port) {
+  var clerks = List<net.Conn>()
+  for _ in 0..100 { clerks.push(net.connect("127.0.0.1", port)) }
+  for i, clerk in clerks {
+    clerk.add("APPLICANT {i}\nSITTING WAEC 2024 W{i}\nGRADE ENGLISH C5 MATHS B3 CRS C6\n")
+  }
+
+  for i, clerk in clerks {
+    clerk.add("SITTING NECO 2025 N{i}\nGRADE ECONOMICS C4 IGBO A1\n")
+    clerk.add("READBACK\nCONFIRM\nCHECK ECONOMICS\nQUIT\n")
+  }
+
+  for i, clerk in clerks {
+    replies = read_to_end(clerk)
+    expect_count(replies, "USED ECONOMICS: ECONOMICS C4 FROM NECO 2025 N{i}\r\n", 1)
+    expect_count(replies, "OK QUALIFIED {i} ECONOMICS\r\n", 1)
+  }
+}
+
+// Ten sittings of every subject. The A1s that a course needs are spread over three of them, so
+// every pair has to be tried in vain.
+fn largest_applicant(port: net.Port) {
+  var script = "APPLICANT ADA\n"
+  for sitting in 0..10 {
+    script += "SITTING WAEC {2010 + sitting} 1\n"
+    for subject in 0..subject_count {
+      script += "GRADE S{subject} {if subject % 10 == sitting { "A1" } else { "C4" }}\n"
+    }
+  }
+
+  clerk = net.connect("127.0.0.1", port)
+  clerk.add("{script}READBACK\nCONFIRM\nCHECK C0\nNEAREST\nRESIT\nQUIT\n")
+  replies = read_to_end(clerk)
+  expect_count(replies, "ERR ", 0)
+  expect_count(replies, "OK NOT-QUALIFIED ADA C0 ", 1)
+  expect_count(replies, " BY 1\r\n", course_count - 1)
+  expect_count(replies, "OK RESIT C0 ", 1)
+}
+
+// Each course asks for A1s in three subjects in a row, and for six more credits.
+fn large_rules() -> Text {
+  subjects = List.filled_by(subject_count, i => "\"S{i}\"")
+  courses = List.filled_by(course_count, i => {
+    compulsory = List.filled_by(3, j => subjects[(i + j) % subject_count] + `: "A1"`).join(", ")
+    """
+      \{"code": "C{i}", "name": "Course {i}", "routes": [\{
+        "max_sittings": 2,
+        "compulsory": \{{compulsory}\},
+        "choices": [\{"name": "OTHER", "count": 6, "grade": "C6"\}]
+      \}]\}
+      """
+  })
+
+  """
+    \{"university": "Large", "exam_groups": [["WAEC"]],
+      "subjects": [{subjects.join(", ")}], "courses": [{courses.join(", ")}]\}
+    """
+}
+
+fn with_server<E>(port: net.Port, rules: [u8], work: fn() fails E) {
+  program = Env.get("PROGRAM") else panic("PROGRAM isn't set")
+  io.save("rules.json", rules)
   command = exec.any_program(program, ["--listen", "127.0.0.1:{port}", "--rules", "rules.json"])
   :started(server) = exec.start(command, exec.Start { output: :pipe, error: :inherit })
     else panic("the server didn't start")
   if Exec.stream(server, :output)?.next() is none { panic("the server didn't start") }
 
-  var clerks = List<net.Conn>()
-  for _ in 0..100 { clerks.push(net.connect("127.0.0.1", port)) }
-  for clerk in clerks { clerk.add("COURSES\nQUIT\n".bytes) }
-  for clerk in clerks {
-    if not read_to_end(clerk).ends_with("OK COURSES\r\nOK BYE\r\n") { panic("wrong reply") }
-  }
-
+  work()
   if exec.stop(server, :term, 10s) is not :exited(0) { panic("the server didn't stop cleanly") }
 }
 
@@ -30,4 +90,10 @@ fn read_to_end(socket: net.Conn) -> Text {
   var received = List<u8>()
   while socket.next() is some(bytes) { received.extend(bytes) }
   received.utf8_lossy()
+}
+
+fn expect_count(replies: Str, text: Str, count: Int) {
+  if replies.count(text) != count {
+    panic("expected {count} of {text}, but got {replies.count(text)}")
+  }
 }
