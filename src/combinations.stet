@@ -60,6 +60,7 @@ fn are_all_in(group: [Code], sittings: [Sitting]) -> Bool {
 }
 
 fn subsets(sittings: [Sitting], max_size: Size) -> List<List<Sitting>> {
+  claim terminates
   claim every subset in result { subset.size <= max_size }
   claim every chosen: List<Sitting> {
     if common(sittings, chosen).size <= max_size { result.has(common(sittings, chosen)) }
@@ -68,6 +69,8 @@ fn subsets(sittings: [Sitting], max_size: Size) -> List<List<Sitting>> {
   if sittings.is_empty() or max_size == 0 { return [[]] }
   earlier = sittings[..sittings.size - 1]
   last = sittings[sittings.size - 1]
+
+  // allow(deep-input): there's one level for each of an applicant's sittings.
   subsets(earlier, max_size) + subsets(earlier, max_size - 1).map(subset => subset + [last])
 }
 

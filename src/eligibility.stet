@@ -35,6 +35,7 @@ pub spec fn fills_all(
 
 // Tries the routes in the university's order, and for each, the fewest sittings first.
 pub fn approve(course: Course, results: [Result]) -> Approval? {
+  claim terminates
   claim if result is some(approval) { is_valid(approval, course, results) }
 
   // Nobody is turned away who could have been approved, by any route, sittings and subjects.

@@ -63,6 +63,24 @@ fn Session.run(edit self, rules: Rules, command: Command) -> Text fails Refusal 
 fn Session.entry(self) -> edit Application fails Refusal { @current else fail Refusal.no_applicant }
 
 fn check(edit entry: Application, rules: Rules, course: Course) -> Text fails Refusal {
+  // The verdict that the clerk gets is the right one, for this applicant's confirmed results.
+  claim before replies.qualified(applicant, named, approval) {
+    applicant == (old entry).applicant
+      and named == course
+      and (old entry).confirmed_results() returns results
+      and eligibility.is_valid(approval, course, results)
+  }
+
+  claim before replies.not_qualified(applicant, named, _, alternatives) {
+    applicant == (old entry).applicant
+      and named == course
+      and (old entry).confirmed_results() returns results
+      and alternatives == advice.alternatives(rules.courses, results)
+      and every approval: eligibility.Approval {
+        not eligibility.is_valid(approval, course, results)
+      }
+  }
+
   confirmed = entry.confirmed_results()
   verdict = eligibility.approve(course, confirmed)
   reply = match verdict {
