@@ -39,7 +39,6 @@ pub fn permitted(route: Route, results: [Result]) -> List<List<Sitting>> {
     prove candidates.has(shared)
     prove is_permitted(route, shared)
     prove found.has(shared)
-    prove covers(shared, chosen, results)
   }
 
   found

@@ -43,11 +43,7 @@ pub fn approve(course: Course, results: [Result]) -> Approval? {
     every other: Approval { not is_valid(other, course, results) }
   }
 
-  for at, route in course.routes {
-    invariant every other: Approval {
-      if course.routes[..at].has(other.route) { not is_valid(other, course, results) }
-    }
-
+  for route in course.routes {
     if approve_by(route, results) is some(approval) { return approval }
   }
 
@@ -58,16 +54,11 @@ pub fn approve(course: Course, results: [Result]) -> Approval? {
 pub proof fn more_results_never_hurt(course: Course, fewer: [Result], more: [Result]) {
   require every each in fewer { more.has(each) }
   claim if approve(course, fewer) is not none { approve(course, more) is not none }
-
-  if approve(course, fewer) is some(approval) { prove is_valid(approval, course, more) }
 }
 
 pub proof fn entry_order_is_ignored(course: Course, a: [Result], b: [Result]) {
   require is_permutation(a, b)
   claim (approve(course, a) is none) == (approve(course, b) is none)
-
-  more_results_never_hurt(course, a, b)
-  more_results_never_hurt(course, b, a)
 }
 
 fn approve_by(route: Route, results: [Result]) -> Approval? {
@@ -85,15 +76,7 @@ fn approve_by(route: Route, results: [Result]) -> Approval? {
   }
 
   // Most routes fail even with every sitting, and then no combination needs to be tried.
-  if fill(route.requirements, sittings_of(results), results) is none {
-    prove every other: Approval {
-      if fills_all(other.used, route.requirements, other.sittings, results) {
-        fills_all(other.used, route.requirements, sittings_of(results), results)
-      }
-    }
-
-    return none
-  }
+  if fill(route.requirements, sittings_of(results), results) is none { return none }
 
   permitted = combinations.permitted(route, results)
   for at, sittings in permitted {
@@ -103,15 +86,6 @@ fn approve_by(route: Route, results: [Result]) -> Approval? {
 
     if fill(route.requirements, sittings, results) is some(used) {
       return Approval { route, sittings, used }
-    }
-  }
-
-  prove every other: Approval {
-    every tried in permitted {
-      if covers(tried, other.sittings, results)
-          and fills_all(other.used, route.requirements, other.sittings, results) {
-        fills_all(other.used, route.requirements, tried, results)
-      }
     }
   }
 

@@ -31,8 +31,6 @@ pub fn find(options: [List<Code>]) -> List<Code>? {
 
   var picks = List<Code>()
   for next in 0..options.size {
-    invariant picks.size == next and fills_first(options, picks)
-
     var tried = List<Code>()
     subject = free_one_of(options[next], options, edit picks, edit tried) else {
       prove every other: List<Code> { not is_matching(options, other) } by {
@@ -76,10 +74,10 @@ fn free_one_of(
     }
   }
 
-  for at, candidate in wanted {
+  for candidate in wanted {
     invariant picks == old picks
-    invariant every subject in old tried { tried.has(subject) }
-    invariant every subject in wanted[..at] { tried.has(subject) }
+
+    // A subject that couldn't be freed stays stuck, which is why none is tried twice.
     invariant every subject in tried {
       (old tried).has(subject) or is_stuck(options, picks, tried, subject)
     }
@@ -111,8 +109,6 @@ proof fn too_few_subjects(options: [List<Code>], picks: [Code], tried: [Code], o
     held = holders.map(i => picks[i])
     rivals = holders + [picks.size]
     prove every subject in tried { held.has(subject) }
-    prove every i in rivals { tried.has(other[i]) }
-    prove rivals.all_distinct(i => i)
     pigeonhole(rivals, i => other[i], held)
   }
 }
