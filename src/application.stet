@@ -45,7 +45,7 @@ pub fn Application.open(edit self, sitting: Sitting) fails Refusal {
 
 // A subject that's already there is refused. Replacing it would let the order of entry matter, and
 // would hide that the clerk forgot to begin the next sitting.
-pub fn Application.add_grades(edit self, grades: [(Code, Grade)]) fails Refusal {
+pub fn Application.add_grades(edit self, grades: [(Code, Grade)]) -> Sitting fails Refusal {
   claim if fails { identical(self, old self) }
 
   sitting = @open_sitting else fail Refusal.no_sitting
@@ -57,6 +57,7 @@ pub fn Application.add_grades(edit self, grades: [(Code, Grade)]) fails Refusal 
 
   @results = updated
   @stage = :entering
+  sitting
 }
 
 pub fn Application.remove_grade(edit self, subject: Code) fails Refusal {

@@ -3,7 +3,7 @@ fn neco(year: Int) -> Sitting { Sitting { year, exam: "NECO", number: "1" } }
 fn confirmed() -> Application {
   var entry = Application("ADA")
   entry.open(neco(2024))
-  entry.add_grades([("A", :b2), ("B", :d7)])
+  _ = entry.add_grades([("A", :b2), ("B", :d7)])
   _ = entry.read_back()
   entry.confirm()
   entry
@@ -13,7 +13,7 @@ test "every change has to be read back and confirmed again" {
   var entry = confirmed()
   match each(0..4) {
     0 => entry.open(neco(2025))
-    1 => entry.add_grades([("C", :a1)])
+    1 => _ = entry.add_grades([("C", :a1)])
     2 => entry.remove_grade("B")
     else => _ = entry.drop_sitting()
   }
@@ -33,7 +33,7 @@ test "corrections touch only the open sitting" {
   var entry = confirmed()
   entry.open(neco(2025))
   expect entry.remove_grade("B") fails :not_entered("B")
-  entry.add_grades([("A", :f9), ("B", :c6)])
+  _ = entry.add_grades([("A", :f9), ("B", :c6)])
   entry.remove_grade("A")
   expect entry.read_back().map(each => each.grade) == [Grade.b2, Grade.d7, Grade.c6]
 
@@ -47,7 +47,7 @@ test "an eleventh sitting is refused, but the ten can still be corrected" {
   var entry = Application("ADA")
   for year in 2010..2020 {
     entry.open(neco(year))
-    entry.add_grades([("A", :f9)])
+    _ = entry.add_grades([("A", :f9)])
   }
 
   expect entry.open(neco(2020)) fails :too_many_sittings(10)

@@ -32,8 +32,8 @@ fn Session.run(edit self, rules: Rules, command: Command) -> Text fails Refusal 
         if not rules.subjects.has(subject) { fail Refusal.unknown_subject(subject) }
       }
 
-      @entry().add_grades(grades)
-      replies.ok("ADDED {grades.size}")
+      sitting = @entry().add_grades(grades)
+      replies.ok("ADDED {grades.size} TO {sitting}")
     }
     :remove(subject) => {
       @entry().remove_grade(subject)

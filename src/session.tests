@@ -71,6 +71,11 @@ test "only the university's examinations and subjects are taken" {
   expect last_reply("{ada}\nGRADE MATH A1").starts_with("ERR UNKNOWN-SUBJECT MATH ")
 }
 
+test "GRADE names its sitting, in case the clerk didn't see that a SITTING was refused" {
+  expect last_reply("{ada}\nSITTING WACE 2026 1\nGRADE CIVIC A1")
+    == "OK ADDED 1 TO NECO 2025 2510123456AB"
+}
+
 test "a new applicant inherits nothing" {
   next = "{ada}\nREADBACK\nAPPLICANT BAYO"
   expect last_reply("{next}\nREADBACK").starts_with("ERR NO-GRADES ")
