@@ -14,3 +14,13 @@
 4. No course is checked against grades that the clerk hasn't had read back and confirmed.
 5. Advice lists every other course that the applicant qualifies for, and no course that they don't.
 6. The grades that advice calls missing would be enough, and no fewer would.
+
+## Other rules that a clerk would notice
+- A sitting is known by its examination, year and candidate number together. The year only has to have four digits, and a sitting with no grades doesn't count.
+- A second grade for a subject in one sitting is refused. To correct a grade, REMOVE it first.
+- A subject that the rules don't list is refused. An absent, withheld or awaited result has no grade, so it's left out.
+- Any SITTING or READBACK withdraws a confirmation, even if no grade changes.
+- If several approvals are possible, the one given is by the first route in the file, with the fewest sittings, and then the oldest. It names a subject's best grade in those sittings, but doesn't look for the best total.
+- Advice mode ends when a check passes, at CONFIRM, or when the confirmation is withdrawn. Another failed check moves it to that course.
+- If several ways of making up a shortfall are equally small, advice shows one of them.
+- A line that isn't a command, or is over 1,024 bytes, is refused, and the connection stays open. It's closed after 30 minutes of silence.
