@@ -16,7 +16,7 @@
 6. The grades that advice calls missing would be enough, and no fewer would.
 
 ## Other rules that a clerk would notice
-- A sitting is known by its examination, year and candidate number together. The year only has to have four digits, and a sitting with no grades doesn't count.
+- A sitting is known by its examination, year and candidate number together. The year only has to be four digits, from 1000 to 9999. A sitting with no grades doesn't count.
 - A second grade for a subject in one sitting is refused. To correct a grade, REMOVE it first.
 - A subject that the rules don't list is refused. An absent, withheld or awaited result has no grade, so it's left out.
 - Any SITTING or READBACK withdraws a confirmation, even if no grade changes.

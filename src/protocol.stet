@@ -74,6 +74,7 @@ fn parse_code(word: Str) -> Code fails Refusal { Code.of(word) else fail Refusal
 fn parse_grade(word: Str) -> Grade fails Refusal { Grade.parse(word) else fail Refusal.bad_grade }
 
 fn parse_year(word: Str) -> Year fails Refusal {
+  if word.size != 4 { fail Refusal.bad_year }
   number = word.parse_digits(10) else fail Refusal.bad_year
   Year.of(number) else fail Refusal.bad_year
 }

@@ -11,6 +11,9 @@ expect parse(
   "SITTING WAEC {each("24", "20244", "-2024", "2O24", "9".repeat(30))} 1"
 ) fails :bad_year
 
+expect parse("SITTING WAEC {each("02024", "0002024", "+2024", "0999")} 1") fails :bad_year
+expect parse("SITTING WAEC {each("1000", "9999")} 1") succeeds
+
 expect parse(each("APPLICANT Adé", "APPLICANT {"1".repeat(33)}")) fails :bad_word
 
 test "any line is a command or a refusal" (verb: Verb, rest: List<u8>) {
