@@ -30,12 +30,12 @@ test "one sitting is preferred to two" {
 
 test "the verdict agrees with trying every choice of results" {
   var approved = 0
-  for seed in 0..2000 {
+  for seed in 0..4000 {
     (course, entered) = model.random_case(u64(seed))
     is_approved = approve(course, entered) is not none
     expect is_approved == model.qualifies(course, entered)
     if is_approved { approved += 1 }
   }
 
-  expect 500 < approved < 1500  // The cases try both verdicts.
+  expect 1000 < approved < 3000  // The cases try both verdicts.
 }

@@ -12,9 +12,9 @@ pub const exams: List<Code> = ["WAEC", "NECO", "NABTEB"]
 
 fn one_of<T: Copy + Owned>(edit rng: Rng, choices: [T]) -> T { choices[rng.below(choices.size)] }
 
-// Some of the codes, which always include `first`.
-fn some_of(edit rng: Rng, codes: [Code], first: Code) -> List<Code> {
-  var chosen: List<Code> = [first]
+// Some of the codes, which always include `wanted`.
+fn some_of(edit rng: Rng, codes: [Code], wanted: [Code]) -> List<Code> {
+  var chosen = copy wanted
   for code in codes {
     if rng.below(3) == 0 { chosen.push_unique(code) }
   }
@@ -23,37 +23,47 @@ fn some_of(edit rng: Rng, codes: [Code], first: Code) -> List<Code> {
   chosen
 }
 
-// Each requirement lists a subject of its own, since the rules file refuses a route that nobody
-// could meet.
+// A group asks for one, two or three subjects. It lists that many of its own, since the rules file
+// refuses a route that nobody could meet.
 fn random_route(edit rng: Rng) -> Route {
   var route = Route { max_sittings: 1 + rng.below(3), exam_groups: [], requirements: [] }
-  for exam in exams[..1 + rng.below(2)] { route.exam_groups.push(some_of(edit rng, exams, exam)) }
-  for name in subjects[..1 + rng.below(4)] {
+  for exam in exams[..1 + rng.below(2)] { route.exam_groups.push(some_of(edit rng, exams, [exam])) }
+
+  size = 1 + rng.below(4)
+  while route.requirements.size < size {
+    own = subjects[route.requirements.size..size].first_items(one_of(edit rng, [1, 1, 2, 3]))
     minimum = one_of(edit rng, [Grade.b3, Grade.c6, Grade.e8])
-    route.requirements.push(Requirement {
-      name,
-      subjects: some_of(edit rng, subjects, name),
-      minimum,
-    })
+    group = Requirement { name: own[0], subjects: some_of(edit rng, subjects, own), minimum }
+    route.requirements.grow_by(own.size, group)
   }
 
   route
 }
 
-pub fn random_case(seed: u64) -> (Course, List<Result>) {
-  var rng = random.new(seed)
-  var course = Course { code: "X", name: "X", routes: [] }, entered = List<Result>()
+pub fn random_course(edit rng: Rng, code: Code) -> Course {
+  var course = Course { code, name: "X", routes: [] }
   for _ in 0..=rng.below(2) { course.routes.push(random_route(edit rng)) }
+  course
+}
+
+pub fn random_results(edit rng: Rng) -> List<Result> {
+  var entered = List<Result>()
   for index in 0..1 + rng.below(4) {
     sitting = Sitting { year: 2020 + index, exam: one_of(edit rng, exams), number: "1" }
     first = one_of(edit rng, subjects)
-    for subject in some_of(edit rng, subjects, first) {
+    for subject in some_of(edit rng, subjects, [first]) {
       entered.push(Result { sitting, subject, grade: one_of(edit rng, Grade.all) })
     }
   }
 
   rng.shuffle(edit entered)
-  (course, entered)
+  entered
+}
+
+pub fn random_case(seed: u64) -> (Course, List<Result>) {
+  var rng = random.new(seed)
+  course = random_course(edit rng, "X")
+  (course, random_results(edit rng))
 }
 
 pub fn qualifies(course: Course, entered: [Result]) -> Bool {
@@ -95,6 +105,11 @@ pub fn fewest_new_grades(course: Course, entered: List<Result>, sittings: [Sitti
   }
 
   fewest
+}
+
+// The new grades may go in any one sitting, old or new.
+pub fn fewest_missing(course: Course, entered: List<Result>) -> Int {
+  fewest_new_grades(course, entered, entered.map(each => each.sitting) + new_sittings)
 }
 
 // ## For cases written by hand

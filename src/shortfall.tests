@@ -45,14 +45,12 @@ test "an applicant who already qualifies has nothing to resit" {
 }
 
 test "the missing grades would be enough, and no fewer would" {
-  for seed in 0..1000 {
+  var short_of_two = 0
+  for seed in 0..2000 {
     (course, entered) = model.random_case(u64(seed))
     gap = smallest(course, entered)
-    expect gap.missing_count() == model.fewest_new_grades(
-      course,
-      entered,
-      entered.map(each => each.sitting) + model.new_sittings,
-    )
+    expect gap.missing_count() == model.fewest_missing(course, entered)
+    if Set.of(gap.missing().map(each => each.name)).size < gap.missing_count() { short_of_two += 1 }
 
     sitting = gap.sittings.first() else model.new_sitting(gap.route.exam_groups[0][0])
     ways = ways_to_follow(gap, sitting)
@@ -60,10 +58,12 @@ test "the missing grades would be enough, and no fewer would" {
     expect held.all(each => entered.has(each))
     expect not ways.is_empty() and ways.all(way => model.qualifies(course, held + way))
   }
+
+  expect short_of_two > 100  // The cases include groups that lack two or more subjects.
 }
 
 test "every way of following a resit plan qualifies, and no smaller resit does" {
-  for seed in 0..1000 {
+  for seed in 0..2000 {
     (course, entered) = model.random_case(u64(seed))
     plan = plan_resit(course, entered)
     expect plan.gap.missing_count() == model.fewest_new_grades(course, entered, model.new_sittings)
