@@ -13,10 +13,39 @@ pub type Session { current: Application? = none }
 pub fn Session.new() -> Session { Session {} }
 
 pub fn Session.reply_to(edit self, rules: Rules, command: Command) -> Text {
+  // The command is either carried out, or refused with nothing changed.
+  claim (Session.run returned result and is_carried_out(command, old @current, @current))
+    or (replies.refused returned result and identical(self, old self))
+
   @run(rules, command) catch reason { replies.refused(reason) }
 }
 
+// What an accepted command does to the applicant's record.
+spec fn is_carried_out(command: Command, before: Application?, after: Application?) -> Bool {
+  if command is :applicant(number) {
+    return after is some(new) and new.applicant == number and new.is_blank()
+  }
+
+  was = before else return after is none and command is :courses | :rules(_) | :help | :quit
+  now = after else return false
+  match command {
+    :sitting(sitting) => now.has_opened(was, sitting)
+    :grade(grades) => now.has_added(was, grades)
+    :remove(subject) => now.has_removed(was, subject)
+    :drop => now.has_dropped(was)
+    :read_back | :confirm | :check(_) => now.keeps(was)
+    else => identical(now, was)
+  }
+}
+
 fn Session.run(edit self, rules: Rules, command: Command) -> Text fails Refusal {
+  claim if succeeds { is_carried_out(command, old @current, @current) }
+  claim if fails { identical(self, old self) }
+
+  // Only the clerk's own READBACK and CONFIRM count as those steps.
+  claim if command is not :read_back { Application.read_back never called }
+  claim if command is not :confirm { Application.confirm never called }
+
   match command {
     :applicant(number) => {
       @current = Application(number)
@@ -63,6 +92,9 @@ fn Session.run(edit self, rules: Rules, command: Command) -> Text fails Refusal 
 fn Session.entry(self) -> edit Application fails Refusal { @current else fail Refusal.no_applicant }
 
 fn check(edit entry: Application, rules: Rules, course: Course) -> Text fails Refusal {
+  claim if succeeds { entry.keeps(old entry) }
+  claim if fails { identical(entry, old entry) }
+
   // The verdict that the clerk gets is the right one, for this applicant's confirmed results.
   claim before replies.qualified(applicant, named, approval) {
     applicant == (old entry).applicant
