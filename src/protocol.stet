@@ -37,7 +37,39 @@ pub table Verb | usage: Str                                | purpose: Str {
   quit         | "QUIT"                                    | "close the connection"
 }
 
+// The one way to type a command, once it's in capitals and split into words.
+spec fn spells(words: [[u8]], command: Command) -> Bool {
+  match command {
+    :applicant(number) => words == ["APPLICANT", number]
+    :sitting(named) => words == ["SITTING", named.exam, signed_decimal(named.year), named.number]
+    :grade(grades) => words.size > 1 and words[0] == "GRADE" and spells_grades(words[1..], grades)
+    :remove(subject) => words == ["REMOVE", subject]
+    :drop => words == ["DROP"]
+    :read_back => words == ["READBACK"]
+    :confirm => words == ["CONFIRM"]
+    :check(course) => words == ["CHECK", course]
+    :nearest => words == ["NEAREST"]
+    :resit => words == ["RESIT"]
+    :courses => words == ["COURSES"]
+    :rules(course) => words == ["RULES", course]
+    :help => words == ["HELP"]
+    :quit => words == ["QUIT"]
+  }
+}
+
+spec fn spells_grades(words: [[u8]], grades: [(Code, Grade)]) -> Bool {
+  words.size == 2 * grades.size and every i, typed in grades {
+    words[2 * i] == typed.0 and words[2 * i + 1].upper_ascii() == typed.1.spelling()
+  }
+}
+
 pub fn parse(line: [u8]) -> Command fails Refusal {
+  spec typed = line.utf8_lossy().upper_ascii().word_list()
+  claim if succeeds { spells(typed, result) }
+  claim if fails {
+    every command: Command { not spells(typed, command) }
+  }
+
   text = line.utf8_lossy().upper_ascii()
   words = text.words().list()
   match words {
@@ -49,9 +81,7 @@ pub fn parse(line: [u8]) -> Command fails Refusal {
         number: parse_code(number),
       })
     }
-    ["GRADE", _, _, ..] if words.size % 2 == 1 => {
-      :grade(words[1..].chunks(2).map(pair => (parse_code(pair[0]), parse_grade(pair[1]))))
-    }
+    ["GRADE", _, _, ..] if words.size % 2 == 1 => :grade(parse_grades(words[1..]))
     ["REMOVE", subject] => :remove(parse_code(subject))
     ["DROP"] => :drop
     ["READBACK"] => :read_back
@@ -69,12 +99,32 @@ pub fn parse(line: [u8]) -> Command fails Refusal {
   }
 }
 
+fn parse_grades(words: [Str]) -> List<(Code, Grade)> fails Refusal {
+  claim if succeeds and words.size % 2 == 0 { spells_grades(words, result) }
+  claim if fails {
+    every grades: List<(Code, Grade)> { not spells_grades(words, grades) }
+  }
+
+  var grades = List<(Code, Grade)>()
+  for i in 0..words.size / 2 {
+    grades.push((parse_code(words[2 * i]), parse_grade(words[2 * i + 1])))
+  }
+
+  grades
+}
+
 fn parse_code(word: Str) -> Code fails Refusal { Code.of(word) else fail Refusal.bad_word }
 
 fn parse_grade(word: Str) -> Grade fails Refusal { Grade.parse(word) else fail Refusal.bad_grade }
 
 fn parse_year(word: Str) -> Year fails Refusal {
+  claim if succeeds { signed_decimal(result) == word }
+  claim if fails {
+    every year: Year { signed_decimal(year) != word }
+  }
+
   if word.size != 4 { fail Refusal.bad_year }
   number = word.parse_digits(10) else fail Refusal.bad_year
+  proof one_decimal(word)
   Year.of(number) else fail Refusal.bad_year
 }
