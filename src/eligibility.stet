@@ -132,6 +132,6 @@ fn passed_subjects(requirement: Requirement, held: [Result]) -> List<Code> {
   held.filter(each => accepts(requirement, each)).map(each => each.subject)
 }
 
-fn accepts(requirement: Requirement, held: Result) -> Bool {
+pub fn accepts(requirement: Requirement, held: Result) -> Bool {
   held.grade.is_at_least(requirement.minimum) and requirement.subjects.has(held.subject)
 }

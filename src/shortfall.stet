@@ -4,7 +4,7 @@
 // fills a choice group while a B3 in Maths is compulsory, then earning the B3 empties the group.
 // So every requirement is given a subject of its own, whether or not the applicant has passed it,
 // in the way that needs the fewest new grades.
-import graph
+import ./assignment { CostTable }
 import ./combinations
 import ./names { Code }
 import ./results { Result, Sitting, best_first }
@@ -58,10 +58,10 @@ fn search(course: Course, results: [Result], new_sittings: Size) -> Shortfall {
     costs = CostTable(route.requirements)
 
     // No combination can do better than all of the sittings together.
-    lower_bound = costs.assign(results).count(each => each is none)
+    lower_bound = costs.assign(results).missing_count()
     for sittings in combinations.permitted(route, results) {
       if best is some(known) and known.missing_count() <= lower_bound { break }
-      held = costs.assign(best_first(results, sittings))
+      held = costs.assign(best_first(results, sittings)).held
       missing = held.count(each => each is none)
       if missing > 0 and sittings.size + new_sittings > route.max_sittings { continue }
       if best is some(known) and known.missing_count() <= missing { continue }
@@ -70,40 +70,4 @@ fn search(course: Course, results: [Result], new_sittings: Size) -> Shortfall {
   }
 
   best else panic("a course has a route, and each route permits the empty combination")
-}
-
-// The cost of giving each requirement (a row) each subject (a column), with no results to draw on.
-type CostTable { requirements: [Requirement], subjects: List<Code>, costs: List<u32> }
-
-const already_held: u32 = 0
-const new_grade: u32 = 1
-const forbidden: u32 = 1 << 30
-
-fn CostTable.new(requirements: [Requirement]) -> CostTable {
-  subjects = Set.of(requirements.flat_map(requirement => requirement.subjects)).keys()
-  costs = requirements.flat_map(requirement => {
-    subjects.map(subject => if requirement.subjects.has(subject) { new_grade } else { forbidden })
-  })
-
-  CostTable { requirements, subjects, costs }
-}
-
-fn CostTable.assign(self, available: [Result]) -> List<Result?> {
-  var costs = copy @costs
-  for each in available {
-    column = @subjects.find(each.subject) else continue
-    for row, requirement in @requirements {
-      edit cost = costs[row * @subjects.size + column]
-      if cost == new_grade and each.grade.is_at_least(requirement.minimum) { cost = already_held }
-    }
-  }
-
-  columns = graph.min_cost_assignment(@requirements.size, @subjects.size, costs)
-  List.filled_by(@requirements.size, row => {
-    column = Int(columns[row] else panic("a route has a subject for each requirement"))
-    if costs[row * @subjects.size + column] == forbidden { panic("every route can be met") }
-    available.first_where(each => {
-      each.subject == @subjects[column] and each.grade.is_at_least(@requirements[row].minimum)
-    })
-  })
 }
