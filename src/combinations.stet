@@ -1,6 +1,6 @@
 // Which of an applicant's sittings may count together.
 import ./names { Code }
-import ./results { Result, Sitting, sittings_of }
+import ./results { Result, Sitting, has_sat, sittings_of }
 import ./rules { Route }
 
 pub spec fn is_permitted(route: Route, sittings: [Sitting]) -> Bool {
@@ -9,9 +9,10 @@ pub spec fn is_permitted(route: Route, sittings: [Sitting]) -> Bool {
   }
 }
 
-// Every result that `chosen` would bring in, `combination` does too.
+// Every result that `chosen` would bring in, `combination` does too, and with no more sittings than
+// those of `chosen` that have been sat.
 pub spec fn covers(combination: [Sitting], chosen: [Sitting], results: [Result]) -> Bool {
-  every each in results {
+  combination.size <= chosen.count(sitting => has_sat(results, sitting)) and every each in results {
     if chosen.has(each.sitting) { combination.has(each.sitting) }
   }
 }
@@ -36,6 +37,7 @@ pub fn permitted(route: Route, results: [Result]) -> List<List<Sitting>> {
   } by {
     shared = common(sittings, chosen)
     pigeonhole(shared, sitting => sitting, chosen)
+    pigeonhole(shared, sitting => sitting, chosen.filter(sitting => has_sat(results, sitting)))
     prove candidates.has(shared)
     prove is_permitted(route, shared)
     prove found.has(shared)
@@ -46,6 +48,12 @@ pub fn permitted(route: Route, results: [Result]) -> List<List<Sitting>> {
 
 // The examinations that may count together with these sittings.
 pub fn exams_that_join(route: Route, sittings: [Sitting]) -> List<Code> {
+  claim every exam: Code {
+    result.has(exam) == any group in route.exam_groups {
+      group.has(exam) and every sitting in sittings { group.has(sitting.exam) }
+    }
+  }
+
   groups = route.exam_groups.filter(group => are_all_in(group, sittings))
   Set.of(groups.flat_map(group => group)).keys()
 }

@@ -19,9 +19,14 @@ pub Result is Shown {
   fn text(self) -> Text { "{@subject} {@grade} FROM {@sitting}" }
 }
 
+pub spec fn has_sat(results: [Result], sitting: Sitting) -> Bool {
+  any each in results { each.sitting == sitting }
+}
+
 // Each sitting once, oldest first, whatever order the results are in.
 pub fn sittings_of(results: [Result]) -> List<Sitting> {
   claim every each in results { result.has(each.sitting) }
+  claim every sitting in result { has_sat(results, sitting) }
   claim result.all_distinct(sitting => sitting)
 
   var sittings = List<Sitting>()

@@ -5,13 +5,60 @@
 // So every requirement is given a subject of its own, whether or not the applicant has passed it,
 // in the way that needs the fewest new grades.
 import ./assignment { CostTable }
-import ./combinations
+import ./certificate { Assignment, needs_at_least, new_grades, would_fill }
+import ./combinations { covers, is_permitted }
+import ./eligibility { Approval, approve }
 import ./names { Code }
-import ./results { Result, Sitting, best_first }
+import ./results { Result, Sitting, best_first, has_sat }
 import ./rules { Course, Requirement, Route }
 
 // `held[i]` is the result that fills the route's requirement i, or none if that one is missing.
-pub data Shortfall { route: Route, sittings: List<Sitting>, held: List<Result?> }
+pub type Shortfall {
+  pub readonly route: Route,
+  pub readonly sittings: List<Sitting>,
+  pub readonly held: List<Result?>,
+  picks: ProofOnly<List<Code>>,
+}
+  claim is_permitted(@route, @sittings)
+  claim Assignment { picks: @picks, held: @held }.fits(@route.requirements)
+  claim every slot in @held {
+    if slot is some(each) { @sittings.has(each.sitting) }
+  }
+
+// It's a route of this course, and the grades that it holds are the applicant's own.
+pub spec fn Shortfall.is_for(self, course: Course, results: [Result]) -> Bool {
+  course.routes.has(@route) and every slot in @held {
+    if slot is some(each) { results.has(each) }
+  }
+}
+
+// No approval could be had with fewer new or better grades. Only those approvals count that have
+// `new_sittings` sittings which the applicant hasn't sat yet, or need nothing new.
+pub spec fn Shortfall.is_fewest(
+  self,
+  course: Course,
+  results: [Result],
+  new_sittings: Int,
+) -> Bool {
+  every other: Approval {
+    if course.routes.has(other.route) and is_within_reach(other, results, new_sittings) {
+      @missing_count() <= new_grades(other.used, results)
+    }
+  }
+}
+
+spec fn is_within_reach(other: Approval, results: [Result], new_sittings: Int) -> Bool {
+  is_permitted(other.route, other.sittings)
+    and would_fill(other.used, other.route.requirements)
+    and (every each in other.used { other.sittings.has(each.sitting) })
+    and (new_grades(other.used, results) == 0
+      or other.sittings.count(sitting => has_sat(results, sitting)) + new_sittings
+        <= other.sittings.size)
+}
+
+pub spec fn Shortfall.has_room_for(self, new_sittings: Int) -> Bool {
+  @missing_count() == 0 or @sittings.size + new_sittings <= @route.max_sittings
+}
 
 pub fn Shortfall.missing_count(self) -> Size { @held.count(each => each is none) }
 
@@ -37,6 +84,8 @@ fn Shortfall.open_subjects(self, missing: Requirement) -> List<Code> {
 
 // What the applicant's closest permitted combination lacks.
 pub fn smallest(course: Course, results: [Result]) -> Shortfall {
+  claim result.is_for(course, results) and result.is_fewest(course, results, new_sittings: 0)
+
   search(course, results, new_sittings: 0)
 }
 
@@ -46,28 +95,145 @@ pub data Resit { gap: Shortfall, exams: List<Code> }
 // The new sitting counts toward the course's limit, so it may push an old one out, and then the
 // applicant has to pass more than what `smallest` finds missing.
 pub fn plan_resit(course: Course, results: [Result]) -> Resit {
+  claim result.gap.is_for(course, results)
+    and result.gap.is_fewest(course, results, new_sittings: 1)
+
+  // One more sitting, of any of those examinations, may be combined with those that it keeps.
+  claim every sitting: Sitting {
+    if result.exams.has(sitting.exam) and result.gap.missing_count() > 0 {
+      is_permitted(result.gap.route, result.gap.sittings + [sitting])
+    }
+  }
+
   gap = search(course, results, new_sittings: 1)
   Resit { gap, exams: combinations.exams_that_join(gap.route, gap.sittings) }
+}
+
+// `later` is the results once the applicant has earned `added`, in any sittings, old or new.
+pub proof fn no_fewer_would_do(
+  course: Course,
+  results: [Result],
+  added: [Result],
+  later: [Result],
+) {
+  require every each in later { results.has(each) or added.has(each) }
+  claim if approve(course, later) is not none and smallest(course, results) returns gap {
+    added.size >= gap.missing_count()
+  }
+
+  if approve(course, later) is some(approval) {
+    prove is_within_reach(approval, results, 0)
+    pigeonhole(approval.used.filter(each => not results.has(each)), each => each, added)
+  }
+}
+
+pub proof fn no_smaller_resit_would_do(
+  course: Course,
+  results: [Result],
+  added: [Result],
+  later: [Result],
+) {
+  require every each in later { results.has(each) or added.has(each) }
+  require every each in added { not has_sat(results, each.sitting) }
+  claim if approve(course, later) is not none and plan_resit(course, results) returns plan {
+    added.size >= plan.gap.missing_count()
+  }
+
+  if approve(course, later) is some(approval) {
+    prove is_within_reach(approval, results, 1)
+    pigeonhole(approval.used.filter(each => not results.has(each)), each => each, added)
+  }
 }
 
 // Whatever is missing will take `new_sittings` more sittings. Ties go to the earlier route, and
 // then to fewer sittings.
 fn search(course: Course, results: [Result], new_sittings: Size) -> Shortfall {
-  var best: Shortfall? = none
-  for route in course.routes {
-    costs = CostTable(route.requirements)
+  claim result.is_for(course, results) and result.has_room_for(new_sittings)
+  claim result.is_fewest(course, results, new_sittings)
 
-    // No combination can do better than all of the sittings together.
-    lower_bound = costs.assign(results).missing_count()
-    for sittings in combinations.permitted(route, results) {
-      if best is some(known) and known.missing_count() <= lower_bound { break }
-      held = costs.assign(best_first(results, sittings)).held
-      missing = held.count(each => each is none)
-      if missing > 0 and sittings.size + new_sittings > route.max_sittings { continue }
-      if best is some(known) and known.missing_count() <= missing { continue }
-      best = Shortfall { route, sittings, held }
+  var best: Shortfall? = none
+  for at, route in course.routes {
+    invariant if best is some(known) {
+      known.is_for(course, results) and known.has_room_for(new_sittings)
     }
+
+    invariant every other: Approval {
+      if course.routes[..at].has(other.route) and is_within_reach(other, results, new_sittings) {
+        is_no_worse(best, new_grades(other.used, results))
+      }
+    }
+
+    try_route(edit best, course, route, results, new_sittings)
   }
 
   best else panic("a course has a route, and each route permits the empty combination")
+}
+
+spec fn is_no_worse(best: Shortfall?, count: Int) -> Bool {
+  best is some(known) and known.missing_count() <= count
+}
+
+// Replaces `best` if one of this route's combinations lacks less.
+fn try_route(
+  edit best: Shortfall?,
+  course: Course,
+  route: Route,
+  results: [Result],
+  new_sittings: Size,
+) {
+  proved require course.routes.has(route)
+  proved require if best is some(known) {
+    known.is_for(course, results) and known.has_room_for(new_sittings)
+  }
+
+  claim if best is some(known) {
+    known.is_for(course, results) and known.has_room_for(new_sittings)
+  }
+
+  claim if old best is some(earlier) { is_no_worse(best, earlier.missing_count()) }
+  claim every other: Approval {
+    if other.route == route and is_within_reach(other, results, new_sittings) {
+      is_no_worse(best, new_grades(other.used, results))
+    }
+  }
+
+  costs = CostTable(route.requirements)
+
+  // No combination can do better than all of the sittings together.
+  lower_bound = costs.assign(results).missing_count()
+  permitted = combinations.permitted(route, results)
+  for at, sittings in permitted {
+    invariant if best is some(known) {
+      known.is_for(course, results) and known.has_room_for(new_sittings)
+    }
+
+    invariant if old best is some(earlier) { is_no_worse(best, earlier.missing_count()) }
+    invariant every tried in permitted[..at] {
+      every other: Approval {
+        if other.route == route
+            and is_within_reach(other, results, new_sittings)
+            and covers(tried, other.sittings, results) {
+          is_no_worse(best, new_grades(other.used, results))
+        }
+      }
+    }
+
+    if best is some(known) and known.missing_count() <= lower_bound { return }
+    available = best_first(results, sittings)
+    found = costs.assign(available)
+    missing = found.missing_count()
+    prove every other: Approval {
+      if other.route == route
+          and is_within_reach(other, results, new_sittings)
+          and covers(sittings, other.sittings, results) {
+        missing <= new_grades(other.used, results)
+      }
+    } by {
+      count_same(other.used, each => not available.has(each), each => not results.has(each))
+    }
+
+    if missing > 0 and sittings.size + new_sittings > route.max_sittings { continue }
+    if best is some(known) and known.missing_count() <= missing { continue }
+    best = Shortfall { route, sittings, held: found.held, picks: proof_only(found.picks) }
+  }
 }
