@@ -62,24 +62,80 @@ pub spec fn Shortfall.has_room_for(self, new_sittings: Int) -> Bool {
 
 pub fn Shortfall.missing_count(self) -> Size { @held.count(each => each is none) }
 
+// The positions of the requirements that are missing.
+spec fn Shortfall.gaps(self) -> [Int] {
+  claim result.size == @missing_count() and result.all_distinct(i => i)
+
+  range_list(0, @held.size).filter(i => @held[i] is none)
+}
+
 // The missing requirements, each without the subjects that another one has to have.
+pub spec fn Shortfall.lacking(self) -> [Requirement] {
+  @gaps().map(i => @narrowed(@route.requirements[i]))
+}
+
+spec fn Shortfall.narrowed(self, missing: Requirement) -> Requirement {
+  Requirement {
+    ..missing,
+    subjects: missing.subjects.filter(subject => @is_open(subject, missing)),
+  }
+}
+
 pub fn Shortfall.missing(self) -> List<Requirement> {
+  claim result == @lacking()
+
   var missing = List<Requirement>()
   for i, requirement in @route.requirements {
+    invariant missing
+      == range_list(0, i).filter(j => @held[j] is none).map(j => @narrowed(@route.requirements[j]))
+
     if @held[i] is none {
-      missing.push(Requirement { ..requirement, subjects: @open_subjects(requirement) })
+      subjects = requirement.subjects.filter(subject => @is_open(subject, requirement))
+      missing.push(Requirement { ..requirement, subjects })
     }
   }
 
   missing
 }
 
-fn Shortfall.open_subjects(self, missing: Requirement) -> List<Code> {
-  missing.subjects.filter(subject => {
-    is_used = @held.any(each => each?.subject == subject)
-    is_reserved = @route.requirements.any(other => other != missing and other.subjects == [subject])
-    not is_used and not is_reserved
-  })
+fn Shortfall.is_open(self, subject: Code, missing: Requirement) -> Bool {
+  is_used = @held.any(each => each?.subject == subject)
+  is_reserved = @route.requirements.any(other => other != missing and other.subjects == [subject])
+  not is_used and not is_reserved
+}
+
+// Each missing requirement lists a subject that none of the others needs.
+pub proof fn advice_can_be_followed(gap: Shortfall) {
+  spec missing = gap.lacking()
+  claim missing.size == gap.missing_count()
+  claim any subjects: List<Code> {
+    subjects.size == missing.size
+      and subjects.all_distinct(subject => subject)
+      and every j in 0..missing.size { missing[j].subjects.has(subjects[j]) }
+  }
+
+  chosen = gap.gaps().map(i => gap.picks[i])
+  prove chosen.all_distinct(subject => subject)
+  prove every j in 0..missing.size { missing[j].subjects.has(chosen[j]) }
+}
+
+// The applicant earns a different subject for each missing requirement, from those that it lists,
+// in sittings that may be combined with the ones that are kept. `later` is the results by then.
+pub proof fn missing_grades_are_enough(
+  gap: Shortfall,
+  course: Course,
+  earned: [Result],
+  sittings: List<Sitting>,
+  later: [Result],
+) {
+  require gap.is_for(course, later) and would_fill(earned, gap.lacking())
+  require every each in earned { later.has(each) and sittings.has(each.sitting) }
+  require is_permitted(gap.route, sittings), every kept in gap.sittings { sittings.has(kept) }
+  claim approve(course, later) is not none
+
+  used = range_list(0, gap.held.size).map(i => gap.held[i] else earned[gap.gaps().find(i) else 0])
+  prove would_fill(used, gap.route.requirements)
+  prove eligibility.is_valid(Approval { route: gap.route, sittings, used }, course, later)
 }
 
 // What the applicant's closest permitted combination lacks.
