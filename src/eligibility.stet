@@ -15,6 +15,10 @@ pub spec fn is_valid(approval: Approval, course: Course, results: [Result]) -> B
     and fills_all(approval.used, approval.route.requirements, approval.sittings, results)
 }
 
+pub spec fn qualifies(course: Course, results: [Result]) -> Bool {
+  any approval: Approval { is_valid(approval, course, results) }
+}
+
 // Each requirement has a good enough result from these sittings, and each is in a different
 // subject.
 pub spec fn fills_all(
