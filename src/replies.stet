@@ -8,8 +8,11 @@ import ./refusal { Refusal }
 import ./results { Result, sittings_of }
 import ./rules { Course, Requirement, Rules }
 import ./shortfall { Resit, Shortfall }
+import ./wording
 
 pub fn ok(summary: Str, details: [Text] = []) -> Text {
+  claim result == wording.ok(summary, details)
+
   details.map(detail => "{detail}\r\n").join("") + "OK {summary}\r\n"
 }
 
@@ -39,10 +42,18 @@ pub fn course_rules(course: Course) -> Text {
 
 // A sitting's grades stay in the order they were entered, so the clerk can follow the certificate.
 pub fn read_back(applicant: Code, entered: [Result]) -> Text {
+  claim result == wording.read_back(applicant, sittings_of(entered), entered)
+
+  sittings = sittings_of(entered)
   var details = List<Text>()
-  for sitting in sittings_of(entered) {
+  for at, sitting in sittings {
+    invariant details == wording.sitting_lines(sittings[..at], entered)
+
     details.push("SITTING {sitting}")
-    for each in entered {
+    spec above = details
+    for i, each in entered {
+      invariant details == above + wording.grade_lines(sitting, entered[..i])
+
       if each.sitting == sitting { details.push("GRADE {each.subject} {each.grade}") }
     }
   }
@@ -51,8 +62,12 @@ pub fn read_back(applicant: Code, entered: [Result]) -> Text {
 }
 
 pub fn qualified(applicant: Code, course: Course, approval: Approval) -> Text {
+  claim result == wording.qualified(applicant, course.code, approval)
+
   var details = List<Text>()
   for i, requirement in approval.route.requirements {
+    invariant details == wording.used_lines(approval, i)
+
     details.push("USED {requirement.name}: {approval.used[i]}")
   }
 
@@ -65,13 +80,19 @@ pub fn not_qualified(
   gap: Shortfall,
   alternatives: [Code],
 ) -> Text {
+  claim result == wording.not_qualified(applicant, course.code, gap, alternatives)
+
   details = held_lines(gap) + missing_lines(gap) + alternatives.map(code => "ALTERNATIVE {code}")
   ok("NOT-QUALIFIED {applicant} {course.code} advice is open: send NEAREST or RESIT", details)
 }
 
 pub fn nearest(misses: [NearMiss]) -> Text {
+  claim result == wording.nearest(misses)
+
   var details = List<Text>()
-  for miss in misses {
+  for at, miss in misses {
+    invariant details == wording.short_lines(misses[..at])
+
     details.push("SHORT {miss.course} BY {miss.gap.missing_count()}")
     details.append(missing_lines(miss.gap))
   }
@@ -80,13 +101,19 @@ pub fn nearest(misses: [NearMiss]) -> Text {
 }
 
 pub fn resit(course: Course, plan: Resit) -> Text {
+  claim result == wording.resit(course.code, plan)
+
   details = held_lines(plan.gap) + missing_lines(plan.gap) + ["EXAMS {plan.exams.join(" ")}"]
   ok("RESIT {course.code} pass what's missing at one sitting of any of those", details)
 }
 
 fn held_lines(gap: Shortfall) -> List<Text> {
+  claim result == wording.held_lines(gap, gap.held.size)
+
   var lines = List<Text>()
   for i, requirement in gap.route.requirements {
+    invariant lines == wording.held_lines(gap, i)
+
     if gap.held[i] is some(held) { lines.push("HAVE {requirement.name}: {held}") }
   }
 
@@ -94,6 +121,8 @@ fn held_lines(gap: Shortfall) -> List<Text> {
 }
 
 fn missing_lines(gap: Shortfall) -> List<Text> {
+  claim result == wording.missing_lines(gap)
+
   gap.missing().map(requirement => "MISSING {describe(requirement)}")
 }
 
