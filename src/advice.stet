@@ -55,9 +55,7 @@ spec fn unsatisfied(courses: [Course], failed: Code, results: [Result]) -> [Code
 
 spec fn is_right(miss: NearMiss, courses: [Course], results: [Result]) -> Bool {
   any course in courses {
-    course.code == miss.course
-      and miss.gap.is_for(course, results)
-      and miss.gap.is_fewest(course, results, new_sittings: 0)
+    course.code == miss.course and miss.gap.is_smallest(course, results)
   }
 }
 

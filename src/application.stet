@@ -39,6 +39,13 @@ pub spec fn Application.entered(self) -> [Result] { @results }
 
 pub spec fn Application.named_sitting(self) -> Sitting? { @open_sitting }
 
+pub spec fn Application.is_confirmed(self) -> Bool { @stage is :confirmed(_) }
+
+pub spec fn Application.advising_on(self) -> Code? {
+  :confirmed(course) = @stage else return none
+  course
+}
+
 pub spec fn Application.is_blank(self) -> Bool {
   @results.is_empty() and @open_sitting is none and @stage is :entering
 }
@@ -199,7 +206,7 @@ pub fn Application.confirmed_results(self) -> [Result] fails Refusal {
 // A failed check opens advice mode, and one that passes closes it.
 pub fn Application.record_verdict(edit self, course: Code, is_qualified: Bool) {
   require @stage is :confirmed(_)
-  claim @keeps(old self)
+  claim @keeps(old self) and @advising_on() == if is_qualified { none } else { some(course) }
 
   @stage = :confirmed(if is_qualified { none } else { course })
 }

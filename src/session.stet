@@ -1,5 +1,6 @@
 // One clerk's dialogue. Sessions share only the rules, which never change, and nothing here waits.
 import ./advice
+import ./answers { is_answer, is_verdict }
 import ./application { Application }
 import ./eligibility
 import ./protocol { Command }
@@ -16,6 +17,10 @@ pub fn Session.reply_to(edit self, rules: Rules, command: Command) -> Text {
   // The command is either carried out, or refused with nothing changed.
   claim (Session.run returned result and is_carried_out(command, old @current, @current))
     or (replies.refused returned result and identical(self, old self))
+
+  claim if Session.run returned _ and old @current is some(entry) {
+    is_answer(result, command, entry, rules)
+  }
 
   @run(rules, command) catch reason { replies.refused(reason) }
 }
@@ -41,6 +46,12 @@ spec fn is_carried_out(command: Command, before: Application?, after: Applicatio
 fn Session.run(edit self, rules: Rules, command: Command) -> Text fails Refusal {
   claim if succeeds { is_carried_out(command, old @current, @current) }
   claim if fails { identical(self, old self) }
+  claim if succeeds and old @current is some(entry) { is_answer(result, command, entry, rules) }
+
+  // A confirmed applicant always gets a verdict on a course that exists.
+  claim if command is :check(code) and old @current is some(entry) and entry.is_confirmed() {
+    succeeds == rules.courses.any(course => course.code == code)
+  }
 
   // Only the clerk's own READBACK and CONFIRM count as those steps.
   claim if command is not :read_back { Application.read_back never called }
@@ -94,6 +105,12 @@ fn Session.entry(self) -> edit Application fails Refusal { @current else fail Re
 fn check(edit entry: Application, rules: Rules, course: Course) -> Text fails Refusal {
   claim if succeeds { entry.keeps(old entry) }
   claim if fails { identical(entry, old entry) }
+  claim succeeds == (old entry).is_confirmed()
+  claim if succeeds { is_verdict(result, course, old entry, rules) }
+  claim if succeeds {
+    entry.advising_on()
+      == if eligibility.qualifies(course, entry.entered()) { none } else { some(course.code) }
+  }
 
   // The verdict that the clerk gets is the right one, for this applicant's confirmed results.
   claim before replies.qualified(applicant, named, approval) {
@@ -130,11 +147,15 @@ fn check(edit entry: Application, rules: Rules, course: Course) -> Text fails Re
 }
 
 fn list_nearest(entry: Application, rules: Rules) -> Text fails Refusal {
+  claim if succeeds { is_answer(result, :nearest, entry, rules) }
+
   failed = entry.failed_course()
   replies.nearest(advice.nearest(rules.courses, failed, entry.confirmed_results()))
 }
 
 fn advise_resit(entry: Application, rules: Rules) -> Text fails Refusal {
+  claim if succeeds { is_answer(result, :resit, entry, rules) }
+
   course = rules.course(entry.failed_course())
   replies.resit(course, shortfall.plan_resit(course, entry.confirmed_results()))
 }

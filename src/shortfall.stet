@@ -47,6 +47,10 @@ pub spec fn Shortfall.is_fewest(
   }
 }
 
+pub spec fn Shortfall.is_smallest(self, course: Course, results: [Result]) -> Bool {
+  @is_for(course, results) and @is_fewest(course, results, new_sittings: 0)
+}
+
 spec fn is_within_reach(other: Approval, results: [Result], new_sittings: Int) -> Bool {
   is_permitted(other.route, other.sittings)
     and would_fill(other.used, other.route.requirements)
@@ -140,7 +144,7 @@ pub proof fn missing_grades_are_enough(
 
 // What the applicant's closest permitted combination lacks.
 pub fn smallest(course: Course, results: [Result]) -> Shortfall {
-  claim result.is_for(course, results) and result.is_fewest(course, results, new_sittings: 0)
+  claim result.is_smallest(course, results)
 
   search(course, results, new_sittings: 0)
 }
@@ -148,18 +152,21 @@ pub fn smallest(course: Course, results: [Result]) -> Shortfall {
 // What to pass in one new sitting, which may be of any of `exams`.
 pub data Resit { gap: Shortfall, exams: List<Code> }
 
+pub spec fn Resit.is_smallest(self, course: Course, results: [Result]) -> Bool {
+  @gap.is_for(course, results)
+    and @gap.is_fewest(course, results, new_sittings: 1)
+    and every sitting: Sitting {
+      // One more sitting, of any of those examinations, may be combined with those that it keeps.
+      if @exams.has(sitting.exam) and @gap.missing_count() > 0 {
+        is_permitted(@gap.route, @gap.sittings + [sitting])
+      }
+    }
+}
+
 // The new sitting counts toward the course's limit, so it may push an old one out, and then the
 // applicant has to pass more than what `smallest` finds missing.
 pub fn plan_resit(course: Course, results: [Result]) -> Resit {
-  claim result.gap.is_for(course, results)
-    and result.gap.is_fewest(course, results, new_sittings: 1)
-
-  // One more sitting, of any of those examinations, may be combined with those that it keeps.
-  claim every sitting: Sitting {
-    if result.exams.has(sitting.exam) and result.gap.missing_count() > 0 {
-      is_permitted(result.gap.route, result.gap.sittings + [sitting])
-    }
-  }
+  claim result.is_smallest(course, results)
 
   gap = search(course, results, new_sittings: 1)
   Resit { gap, exams: combinations.exams_that_join(gap.route, gap.sittings) }
