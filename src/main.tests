@@ -1,6 +1,9 @@
 // These tests run the real main on a simulated network and clock.
+import random
 import tasks
 import server/scenarios { checkpoint, send_sigterm, start, wait, write_bytes }
+import ./dialogue
+import ./drawn
 
 const sample_rules: [u8] = embed "../rules.json"
 const arguments: [Str] = ["--listen", "127.0.0.1:8090", "--rules", "rules.json"]
@@ -45,6 +48,16 @@ test "clerks who work at once each get their own applicant's answer" with scenar
     answers = simulate(only: [], () => tasks.map_index(3, clerk => check_economics(clerk)))
     expect answers[0].ends_with("OK QUALIFIED ADA ECONOMICS\r\n")
     expect answers[1..].all(answer => answer.contains("OK NOT-QUALIFIED ADA ECONOMICS"))
+  })
+}
+
+test "a random dialogue under random rules agrees with the model" (seed: u64) with scenarios {
+  var rng = random.new(seed)
+  courses = drawn.courses(edit rng)
+  file = drawn.rules_file(courses)
+  scenarios.run(main, settings: arguments, files: [("rules.json", file)], () => {
+    expect send("a", "") == "OK READY Drawn\r\n"
+    _ = dialogue.play(edit rng, line => send("a", "{line}\r\n"))
   })
 }
 

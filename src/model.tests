@@ -10,7 +10,9 @@ import ./rules { Course, Requirement, Route }
 pub const subjects: List<Code> = ["A", "B", "C", "D", "E"]
 pub const exams: List<Code> = ["WAEC", "NECO", "NABTEB"]
 
-fn one_of<T: Copy + Owned>(edit rng: Rng, choices: [T]) -> T { choices[rng.below(choices.size)] }
+pub fn one_of<T: Copy + Owned>(edit rng: Rng, choices: [T]) -> T {
+  choices[rng.below(choices.size)]
+}
 
 // Some of the codes, which always include `wanted`.
 fn some_of(edit rng: Rng, codes: [Code], wanted: [Code]) -> List<Code> {
@@ -111,6 +113,12 @@ pub fn fewest_new_grades(course: Course, entered: List<Result>, sittings: [Sitti
 pub fn fewest_missing(course: Course, entered: List<Result>) -> Int {
   fewest_new_grades(course, entered, entered.map(each => each.sitting) + new_sittings)
 }
+
+// ## As they're typed and shown
+
+pub fn spelled(earned: Grade) -> Text { earned.name.upper_ascii() }
+
+pub fn named(sitting: Sitting) -> Text { "{sitting.exam} {sitting.year} {sitting.number}" }
 
 // ## For cases written by hand
 

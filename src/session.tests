@@ -1,4 +1,6 @@
 import random
+import ./dialogue
+import ./drawn
 import ./rules_file
 
 const sample_rules: [u8] = embed "../rules.json"
@@ -6,8 +8,8 @@ const sample_rules: [u8] = embed "../rules.json"
 // Sends each line of the script in one session, and returns the last reply with plain line ends.
 fn last_reply(script: Str) -> Text {
   rules = rules_file.parse(sample_rules)
-  var dialogue = Session(), reply = ""
-  for line in script.lines() { reply = dialogue.reply_to(rules, protocol.parse(line)) }
+  var clerk = Session(), reply = ""
+  for line in script.lines() { reply = clerk.reply_to(rules, protocol.parse(line)) }
 
   reply.lines().join("\n")
 }
@@ -193,4 +195,27 @@ test "RESIT keeps only the sittings that leave room for a new one" {
     OK RESIT CIVIL-ENG pass what's missing at one sitting of any of those
     """
   expect ask(ada, "CHECK MEDICINE\nRESIT").count("MISSING") == 5
+}
+
+// main.tests plays the same model through the whole server. Here the seeds are fixed, to count
+// them.
+test "random dialogues agree with the model, and reach every kind of reply" {
+  var seen = Map<Text, Int>()
+  for seed in 0..300 {
+    var rng = random.new(u64(seed)), clerk = Session()
+    courses = drawn.courses(edit rng)
+    rules = rules_file.parse(drawn.rules_file(courses))
+    expect rules.courses == courses
+
+    outcomes = dialogue.play(edit rng, line => {
+      command = protocol.parse(line) catch refusal { return replies.refused(refusal) }
+      clerk.reply_to(rules, command)
+    })
+
+    for outcome in outcomes { seen.increment(outcome) }
+  }
+
+  // Seven commands, and every refusal of them but an eleventh sitting, which has its own test.
+  expect seen.count((outcome, count) => outcome.starts_with("OK") and count >= 20) == 7
+  expect seen.count((outcome, count) => outcome.starts_with("ERR") and count >= 20) == 13
 }

@@ -1,0 +1,122 @@
+// A model of one clerk's dialogue, written from README.md and NOTES.md. It sees only the lines that
+// are typed and the text that comes back, and calls none of the program's functions.
+import random { Rng }
+import ./drawn { Step }
+import ./model
+import ./names { Code }
+import ./results { Result, Sitting }
+
+type Desk {
+  applicant: Code? = none,
+  open: Sitting? = none,
+  entered: List<Result> = [],
+  is_read_back: Bool = false,
+  is_confirmed: Bool = false,
+}
+
+type Refused { word: Text }
+
+fn refused(word: Str) -> Refused { Refused { word } }
+
+// Types random lines, and checks each reply. Returns the first two words of each one's last line.
+pub fn play(edit rng: Rng, send: fn(Str) -> Text) -> List<Text> {
+  var desk = Desk {}, outcomes = List<Text>()
+  for step in drawn.steps(edit rng) {
+    reply = send(step.typed(edit rng))
+    lines = reply.lines().map(line => copy line)
+    expect reply == lines.join("\r\n") + "\r\n"
+    outcomes.push(lines[lines.size - 1].words().list().first_items(2).join(" "))
+
+    // The model keeps its draft only if the step is accepted.
+    var draft = copy desk
+    draft.judge(step, lines) catch Refused { word } {
+      expect lines.size == 1 and reply.starts_with("ERR {word} ")
+      continue
+    }
+
+    desk = draft
+  }
+
+  outcomes
+}
+
+fn Desk.judge(edit self, step: Step, lines: [Text]) {
+  match step {
+    :slip(_, word) => fail refused(word)
+    :applicant(number) => {
+      self = Desk { applicant: number }
+      expect lines == ["OK APPLICANT {number}"]
+    }
+    :sitting(sitting) => {
+      _ = @number()
+      if Set.of(@entered.map(each => each.sitting) + [sitting]).size > 10 {
+        fail refused("TOO-MANY-SITTINGS")
+      }
+
+      @open = sitting
+      @withdraw()
+      expect lines == ["OK SITTING {model.named(sitting)}"]
+    }
+    :grade(typed) => {
+      sitting = @sitting()
+      for (subject, grade) in typed {
+        if @position(sitting, subject) is not none { fail refused("DUPLICATE") }
+        @entered.push(Result { sitting, subject, grade })
+      }
+
+      @withdraw()
+      expect lines == ["OK ADDED {typed.size} TO {model.named(sitting)}"]
+    }
+    :remove(subject) => {
+      at = @position(@sitting(), subject) else fail refused("NOT-ENTERED")
+      _ = @entered.remove(at)
+      @withdraw()
+      expect lines == ["OK REMOVED {subject}"]
+    }
+    :drop => {
+      sitting = @sitting()
+      @entered.retain(each => each.sitting != sitting)
+      @open = none
+      @withdraw()
+      expect lines == ["OK DROPPED {model.named(sitting)}"]
+    }
+    :read_back => {
+      number = @number()
+      if @entered.is_empty() { fail refused("NO-GRADES") }
+      @withdraw()
+      @is_read_back = true
+      expect lines == @listing() + ["OK READBACK {number} send CONFIRM if this is right"]
+    }
+    :confirm => {
+      number = @number()
+      if not @is_read_back { fail refused("NOT-READ-BACK") }
+      @is_confirmed = true
+      expect lines == ["OK CONFIRMED {number}"]
+    }
+  }
+}
+
+fn Desk.number(self) -> Code { @applicant else fail refused("NO-APPLICANT") }
+
+fn Desk.sitting(self) -> Sitting {
+  _ = @number()
+  @open else fail refused("NO-SITTING")
+}
+
+fn Desk.position(self, sitting: Sitting, subject: Code) -> Size? {
+  @entered.find_where(each => each.sitting == sitting and each.subject == subject)
+}
+
+fn Desk.withdraw(edit self) { (@is_read_back, @is_confirmed) = (false, false) }
+
+// The oldest sitting is first, and its grades are in the order they were entered.
+fn Desk.listing(self) -> List<Text> {
+  var lines = List<Text>(), above: Sitting? = none
+  for each in @entered.sorted_by(each => (each.sitting.year, model.named(each.sitting))) {
+    if above != each.sitting { lines.push("SITTING {model.named(each.sitting)}") }
+    lines.push("GRADE {each.subject} {model.spelled(each.grade)}")
+    above = each.sitting
+  }
+
+  lines
+}

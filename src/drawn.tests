@@ -1,0 +1,166 @@
+// A random university with its rules file, and random lines for a clerk to type.
+import random { Rng }
+import ./grade { Grade }
+import ./model { one_of }
+import ./names { Code }
+import ./results { Sitting }
+import ./rules { Course, Requirement, Route }
+
+const usual_groups: List<List<Code>> = [["WAEC", "NECO"], ["NABTEB"]]
+const course_codes: List<Code> = ["W", "X", "Y", "Z"]
+
+// Some routes and groups are given the defaults, which the file then leaves out.
+pub fn courses(edit rng: Rng) -> List<Course> {
+  var drawn = course_codes.map(code => model.random_course(edit rng, code))
+  for edit course in drawn {
+    for edit route in course.routes {
+      if rng.below(2) == 0 { route.exam_groups = usual_groups }
+      open_group = one_of(edit rng, model.subjects)
+      for edit requirement in route.requirements {
+        if requirement.name == open_group { requirement.subjects = model.subjects }
+      }
+
+      route.requirements.sort_by(requirement => not is_compulsory(requirement))
+    }
+  }
+
+  drawn
+}
+
+fn is_compulsory(requirement: Requirement) -> Bool { requirement.subjects == [requirement.name] }
+
+pub fn rules_file(offered: [Course]) -> Text {
+  entries = offered.map(course => {
+    routes = course.routes.map(route => route_json(route)).join(", ")
+    "\{\"code\": \"{course.code}\", \"name\": \"{course.name}\", \"routes\": [{routes}]\}"
+  })
+
+  """
+    \{"university": "Drawn", "exam_groups": {groups_json(usual_groups)},
+      "subjects": {codes_json(model.subjects)}, "courses": [{entries.join(", ")}]\}
+    """
+}
+
+fn route_json(route: Route) -> Text {
+  var compulsory = List<Text>(), choices = List<Text>()
+  for group in route.requirements.chunks_by(requirement => requirement.name) {
+    first = group[0]
+    minimum = "\"{model.spelled(first.minimum)}\""
+    if is_compulsory(first) {
+      compulsory.push("\"{first.name}\": {minimum}")
+    } else {
+      from = if first.subjects == model.subjects {
+        ""
+      } else {
+        ", \"from\": {codes_json(first.subjects)}"
+      }
+
+      choices.push(
+        "\{\"name\": \"{first.name}\", \"count\": {group.size}, \"grade\": {minimum}{from}\}"
+      )
+    }
+  }
+
+  exams = if route.exam_groups == usual_groups {
+    ""
+  } else {
+    "\"exam_groups\": {groups_json(route.exam_groups)}, "
+  }
+
+  """
+    \{"max_sittings": {route.max_sittings}, {exams}
+      "compulsory": \{{compulsory.join(", ")}\}, "choices": [{choices.join(", ")}]\}
+    """
+}
+
+fn groups_json(groups: [List<Code>]) -> Text {
+  "[{groups.map(group => codes_json(group)).join(", ")}]"
+}
+
+fn codes_json(codes: [Code]) -> Text { "[{codes.map(code => "\"{code}\"").join(", ")}]" }
+
+// ## What the clerk types
+
+pub type Step =
+  | applicant(Code)
+  | sitting(Sitting)
+  | grade(List<(Code, Grade)>)
+  | remove(Code)
+  | drop
+  | read_back
+  | confirm
+  | slip(line: Text, refusal: Text)
+
+const slips: List<(Text, Text)> = [
+  ("GRAID A A1", "UNKNOWN-COMMAND"),
+  ("GRADE A A1 B", "USAGE"),
+  ("CONFIRM NOW", "USAGE"),
+  ("GRADE A A1 B B4", "BAD-GRADE"),
+  ("GRADE A A1 MAGIC A1", "UNKNOWN-SUBJECT"),
+  ("SITTING WAEC 02024 1", "BAD-YEAR"),
+  ("SITTING WACE 2024 1", "UNKNOWN-EXAM"),
+  ("APPLICANT A.B", "BAD-WORD"),
+]
+
+// The steps come in runs that a real clerk might type, or few would get as far as a verdict.
+pub fn steps(edit rng: Rng) -> List<Step> {
+  var drawn = List<Step>()
+  for _ in 0..50 {
+    match rng.below(20) {
+      0 => drawn.push(:applicant(one_of(edit rng, ["ADA", "BAYO"])))
+      1..=6 => drawn.append([sitting(edit rng), grades(edit rng)])
+      7..=12 => drawn.append([:read_back, :confirm])
+      else => drawn.push(any_step(edit rng))
+    }
+  }
+
+  // A few lines come before the first applicant.
+  drawn.insert(rng.below(4), :applicant("ADA"))
+  drawn
+}
+
+fn any_step(edit rng: Rng) -> Step {
+  (line, refusal) = one_of(edit rng, slips)
+  choices: List<Step> = [
+    sitting(edit rng),
+    grades(edit rng),
+    :remove(one_of(edit rng, model.subjects)),
+    :drop,
+    :read_back,
+    :confirm,
+    :slip(line, refusal),
+  ]
+
+  one_of(edit rng, choices)
+}
+
+// Two sittings often differ in just one part.
+fn sitting(edit rng: Rng) -> Step {
+  exam = one_of(edit rng, model.exams)
+  :sitting(Sitting { year: 2023 + rng.below(2), exam, number: one_of(edit rng, ["1", "N/2"]) })
+}
+
+fn grades(edit rng: Rng) -> Step {
+  var typed = List<(Code, Grade)>()
+  for _ in 0..=rng.below(3) {
+    typed.push((one_of(edit rng, model.subjects), one_of(edit rng, Grade.all)))
+  }
+
+  :grade(typed)
+}
+
+// In either case, and sometimes with extra space.
+pub fn Step.typed(self, edit rng: Rng) -> Text {
+  line = match self {
+    :applicant(number) => "APPLICANT {number}"
+    :sitting(named) => "SITTING {model.named(named)}"
+    :grade(typed) => "GRADE " + typed.map(each => "{each.0} {model.spelled(each.1)}").join(" ")
+    :remove(subject) => "REMOVE {subject}"
+    :drop => "DROP"
+    :read_back => "READBACK"
+    :confirm => "CONFIRM"
+    :slip(slip, _) => slip
+  }
+
+  one_of(edit rng, [line, line.lower_ascii(), " {line.replace(" ", " \t")} "])
+}
