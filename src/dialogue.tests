@@ -2,9 +2,11 @@
 // are typed and the text that comes back, and calls none of the program's functions.
 import random { Rng }
 import ./drawn { Step }
+import ./judge
 import ./model
 import ./names { Code }
 import ./results { Result, Sitting }
+import ./rules { Course }
 
 type Desk {
   applicant: Code? = none,
@@ -12,6 +14,7 @@ type Desk {
   entered: List<Result> = [],
   is_read_back: Bool = false,
   is_confirmed: Bool = false,
+  failed: Course? = none,
 }
 
 type Refused { word: Text }
@@ -19,7 +22,7 @@ type Refused { word: Text }
 fn refused(word: Str) -> Refused { Refused { word } }
 
 // Types random lines, and checks each reply. Returns the first two words of each one's last line.
-pub fn play(edit rng: Rng, send: fn(Str) -> Text) -> List<Text> {
+pub fn play(edit rng: Rng, courses: [Course], send: fn(Str) -> Text) -> List<Text> {
   var desk = Desk {}, outcomes = List<Text>()
   for step in drawn.steps(edit rng) {
     reply = send(step.typed(edit rng))
@@ -29,7 +32,7 @@ pub fn play(edit rng: Rng, send: fn(Str) -> Text) -> List<Text> {
 
     // The model keeps its draft only if the step is accepted.
     var draft = copy desk
-    draft.judge(step, lines) catch Refused { word } {
+    draft.follow(step, lines, courses) catch Refused { word } {
       expect lines.size == 1 and reply.starts_with("ERR {word} ")
       continue
     }
@@ -40,7 +43,8 @@ pub fn play(edit rng: Rng, send: fn(Str) -> Text) -> List<Text> {
   outcomes
 }
 
-fn Desk.judge(edit self, step: Step, lines: [Text]) {
+fn Desk.follow(edit self, step: Step, lines: [Text], courses: [Course]) {
+  details = lines[..lines.size - 1]
   match step {
     :slip(_, word) => fail refused(word)
     :applicant(number) => {
@@ -91,7 +95,35 @@ fn Desk.judge(edit self, step: Step, lines: [Text]) {
       number = @number()
       if not @is_read_back { fail refused("NOT-READ-BACK") }
       @is_confirmed = true
+      @failed = none
       expect lines == ["OK CONFIRMED {number}"]
+    }
+    :check(code) => {
+      number = @number()
+      course =
+        courses.first_where(course => course.code == code) else fail refused("UNKNOWN-COURSE")
+      if not @is_confirmed { fail refused("NOT-CONFIRMED") }
+      if model.qualifies(course, @entered) {
+        @failed = none
+        expect lines.last() == "OK QUALIFIED {number} {code}"
+        judge.approval(details, course, @entered)
+      } else {
+        @failed = course
+        expect lines.last()
+          == "OK NOT-QUALIFIED {number} {code} advice is open: send NEAREST or RESIT"
+        judge.refusal(details, course, courses, @entered)
+      }
+    }
+    :nearest => {
+      course = @advised()
+      expect lines.last() == "OK NEAREST"
+      judge.nearest(details, course.code, courses, @entered)
+    }
+    :resit => {
+      course = @advised()
+      expect lines.last()
+        == "OK RESIT {course.code} pass what's missing at one sitting of any of those"
+      judge.resit(details, course, @entered)
     }
   }
 }
@@ -103,11 +135,18 @@ fn Desk.sitting(self) -> Sitting {
   @open else fail refused("NO-SITTING")
 }
 
+fn Desk.advised(self) -> Course {
+  _ = @number()
+  @failed else fail refused("NO-ADVICE")
+}
+
 fn Desk.position(self, sitting: Sitting, subject: Code) -> Size? {
   @entered.find_where(each => each.sitting == sitting and each.subject == subject)
 }
 
-fn Desk.withdraw(edit self) { (@is_read_back, @is_confirmed) = (false, false) }
+fn Desk.withdraw(edit self) {
+  (@is_read_back, @is_confirmed, @failed) = (false, false, none)
+}
 
 // The oldest sitting is first, and its grades are in the order they were entered.
 fn Desk.listing(self) -> List<Text> {

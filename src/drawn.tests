@@ -89,6 +89,9 @@ pub type Step =
   | drop
   | read_back
   | confirm
+  | check(Code)
+  | nearest
+  | resit
   | slip(line: Text, refusal: Text)
 
 const slips: List<(Text, Text)> = [
@@ -105,11 +108,12 @@ const slips: List<(Text, Text)> = [
 // The steps come in runs that a real clerk might type, or few would get as far as a verdict.
 pub fn steps(edit rng: Rng) -> List<Step> {
   var drawn = List<Step>()
-  for _ in 0..50 {
+  for _ in 0..60 {
     match rng.below(20) {
       0 => drawn.push(:applicant(one_of(edit rng, ["ADA", "BAYO"])))
       1..=6 => drawn.append([sitting(edit rng), grades(edit rng)])
-      7..=12 => drawn.append([:read_back, :confirm])
+      7..=9 => drawn.append([:read_back, :confirm])
+      10..=12 => drawn.append([:read_back, :confirm, check(edit rng), :nearest, :resit])
       else => drawn.push(any_step(edit rng))
     }
   }
@@ -128,11 +132,16 @@ fn any_step(edit rng: Rng) -> Step {
     :drop,
     :read_back,
     :confirm,
+    check(edit rng),
+    :nearest,
+    :resit,
     :slip(line, refusal),
   ]
 
   one_of(edit rng, choices)
 }
+
+fn check(edit rng: Rng) -> Step { :check(one_of(edit rng, course_codes + ["MAGIC"])) }
 
 // Two sittings often differ in just one part.
 fn sitting(edit rng: Rng) -> Step {
@@ -159,6 +168,9 @@ pub fn Step.typed(self, edit rng: Rng) -> Text {
     :drop => "DROP"
     :read_back => "READBACK"
     :confirm => "CONFIRM"
+    :check(code) => "CHECK {code}"
+    :nearest => "NEAREST"
+    :resit => "RESIT"
     :slip(slip, _) => slip
   }
 

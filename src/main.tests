@@ -57,7 +57,7 @@ test "a random dialogue under random rules agrees with the model" (seed: u64) wi
   file = drawn.rules_file(courses)
   scenarios.run(main, settings: arguments, files: [("rules.json", file)], () => {
     expect send("a", "") == "OK READY Drawn\r\n"
-    _ = dialogue.play(edit rng, line => send("a", "{line}\r\n"))
+    _ = dialogue.play(edit rng, courses, line => send("a", "{line}\r\n"))
   })
 }
 

@@ -73,7 +73,7 @@ pub fn qualifies(course: Course, entered: [Result]) -> Bool {
 }
 
 // Tries every result for the next requirement.
-fn can_finish(route: Route, entered: [Result], used: List<Result>) -> Bool {
+pub fn can_finish(route: Route, entered: [Result], used: List<Result>) -> Bool {
   if Set.of(used.map(each => each.sitting)).size > route.max_sittings { return false }
   if not route.exam_groups.any(group => used.all(each => group.has(each.sitting.exam))) {
     return false
@@ -112,6 +112,21 @@ pub fn fewest_new_grades(course: Course, entered: List<Result>, sittings: [Sitti
 // The new grades may go in any one sitting, old or new.
 pub fn fewest_missing(course: Course, entered: List<Result>) -> Int {
   fewest_new_grades(course, entered, entered.map(each => each.sitting) + new_sittings)
+}
+
+// Every way to follow the advice: a different subject for each missing requirement, at the lowest
+// grade that it allows.
+pub fn ways_to_follow(lacking: [Requirement], sitting: Sitting) -> List<List<Result>> {
+  var ways: List<List<Result>> = [[]]
+  for missing in lacking {
+    ways = ways.flat_map(way => {
+      missing.subjects
+        .filter(subject => way.all(each => each.subject != subject))
+        .map(subject => way + [Result { sitting, subject, grade: missing.minimum }])
+    })
+  }
+
+  ways
 }
 
 // ## As they're typed and shown

@@ -207,7 +207,7 @@ test "random dialogues agree with the model, and reach every kind of reply" {
     rules = rules_file.parse(drawn.rules_file(courses))
     expect rules.courses == courses
 
-    outcomes = dialogue.play(edit rng, line => {
+    outcomes = dialogue.play(edit rng, courses, line => {
       command = protocol.parse(line) catch refusal { return replies.refused(refusal) }
       clerk.reply_to(rules, command)
     })
@@ -215,7 +215,8 @@ test "random dialogues agree with the model, and reach every kind of reply" {
     for outcome in outcomes { seen.increment(outcome) }
   }
 
-  // Seven commands, and every refusal of them but an eleventh sitting, which has its own test.
-  expect seen.count((outcome, count) => outcome.starts_with("OK") and count >= 20) == 7
-  expect seen.count((outcome, count) => outcome.starts_with("ERR") and count >= 20) == 13
+  // Ten commands, CHECK with both verdicts, and every refusal but an eleventh sitting, which
+  // has its own test.
+  expect seen.count((outcome, count) => outcome.starts_with("OK") and count >= 20) == 11
+  expect seen.count((outcome, count) => outcome.starts_with("ERR") and count >= 20) == 16
 }

@@ -4,21 +4,6 @@ fn missing_subjects(gap: Shortfall) -> List<Text> {
   gap.missing().map(missing => missing.subjects.join(" "))
 }
 
-// Every way to follow the advice: a different subject for each missing requirement, at the lowest
-// grade that it allows.
-fn ways_to_follow(gap: Shortfall, sitting: Sitting) -> List<List<Result>> {
-  var ways: List<List<Result>> = [[]]
-  for missing in gap.missing() {
-    ways = ways.flat_map(way => {
-      missing.subjects
-        .filter(subject => way.all(each => each.subject != subject))
-        .map(subject => way + [Result { sitting, subject, grade: missing.minimum }])
-    })
-  }
-
-  ways
-}
-
 test "a subject that has to be improved isn't also counted in a group" {
   course = course_of(1, [(["A"], :b3), (["A", "B", "C"], :c6)])
   expect missing_subjects(smallest(course, [waec(2024, "A", :c5)])) == ["A", "B C"]
@@ -53,7 +38,7 @@ test "the missing grades would be enough, and no fewer would" {
     if Set.of(gap.missing().map(each => each.name)).size < gap.missing_count() { short_of_two += 1 }
 
     sitting = gap.sittings.first() else model.new_sitting(gap.route.exam_groups[0][0])
-    ways = ways_to_follow(gap, sitting)
+    ways = model.ways_to_follow(gap.missing(), sitting)
     held = gap.held.filter_map(each => each)
     expect held.all(each => entered.has(each))
     expect not ways.is_empty() and ways.all(way => model.qualifies(course, held + way))
@@ -69,7 +54,7 @@ test "every way of following a resit plan qualifies, and no smaller resit does" 
     expect plan.gap.missing_count() == model.fewest_new_grades(course, entered, model.new_sittings)
     expect not plan.exams.is_empty()
     for exam in plan.exams {
-      ways = ways_to_follow(plan.gap, model.new_sitting(exam))
+      ways = model.ways_to_follow(plan.gap.missing(), model.new_sitting(exam))
       expect not ways.is_empty() and ways.all(way => model.qualifies(course, entered + way))
     }
   }
