@@ -8,9 +8,18 @@ import ./rules { Course, Rules }
 import ./shortfall { Resit, Shortfall }
 import ./wording
 
-// `entry` is the record as it was when the command was accepted.
-pub spec fn is_answer(reply: [u8], command: Command, entry: Application, rules: Rules) -> Bool {
+// `current` is the record as it was when the command was accepted.
+pub spec fn is_answer(reply: [u8], command: Command, current: Application?, rules: Rules) -> Bool {
+  if command is :applicant(number) { return reply == wording.ok("APPLICANT " + number, []) }
+  entry = current else return true
   match command {
+    :sitting(sitting) => reply == wording.ok("SITTING " + wording.named(sitting), [])
+    :grade(grades) => entry.named_sitting() is some(sitting)
+      and reply == wording.ok("ADDED {grades.size} TO " + wording.named(sitting), [])
+    :remove(subject) => reply == wording.ok("REMOVED " + subject, [])
+    :drop => entry.named_sitting() is some(sitting)
+      and reply == wording.ok("DROPPED " + wording.named(sitting), [])
+    :confirm => reply == wording.ok("CONFIRMED " + entry.applicant, [])
     :read_back => is_read_back(reply, entry)
     :check(code) => entry.is_confirmed() and any course in rules.courses {
       course.code == code and is_verdict(reply, course, entry, rules)
@@ -24,7 +33,7 @@ pub spec fn is_answer(reply: [u8], command: Command, entry: Application, rules: 
         plan.is_smallest(course, entry.entered()) and reply == wording.resit(course.code, plan)
       }
     }
-    else => true
+    :applicant(_) | :courses | :rules(_) | :help | :quit => true
   }
 }
 

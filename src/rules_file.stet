@@ -39,7 +39,61 @@ pub BadRules is Shown {
 
 fn bad(place: Str, problem: Str) -> BadRules { BadRules { reason: "{place}: {problem}" } }
 
+// The route asks for exactly what its entry does: each compulsory subject, and then `count` places
+// for each group.
+spec fn RulesEntry.is_route_of(self, route: Route, entry: RouteEntry) -> Bool {
+  route.max_sittings == entry.max_sittings
+    and route.exam_groups == (entry.exam_groups else @exam_groups)
+    and places(route.requirements)
+      == compulsory_places(entry.compulsory.entry_list()) + @group_places(entry.choices)
+}
+
+// A requirement, with its grade as the file spells it.
+spec data Place { name: [u8], subjects: [Code], minimum: [u8] }
+
+spec fn places(requirements: [Requirement]) -> [Place] {
+  requirements.map(each => Place {
+    name: each.name,
+    subjects: each.subjects,
+    minimum: each.minimum.spelling(),
+  })
+}
+
+spec fn compulsory_places(entries: [MapEntry<Code, Text>]) -> [Place] {
+  entries.map(each => Place {
+    name: each.key,
+    subjects: [each.key],
+    minimum: each.value.upper_ascii(),
+  })
+}
+
+spec fn RulesEntry.group_places(self, choices: [ChoiceEntry]) -> [Place] {
+  choices.flat_map(choice => @choice_places(choice))
+}
+
+spec fn RulesEntry.choice_places(self, choice: ChoiceEntry) -> [Place] {
+  range_list(0, choice.count).map(_ => Place {
+    name: choice.name,
+    subjects: choice.from else @subjects,
+    minimum: choice.grade.upper_ascii(),
+  })
+}
+
+spec fn RulesEntry.is_course_of(self, course: Course, entry: CourseEntry) -> Bool {
+  course.code == entry.code
+    and course.routes.size == entry.routes.size
+    and every i, route in course.routes { @is_route_of(route, entry.routes[i]) }
+}
+
 pub fn parse(contents: [u8]) -> Rules {
+  claim if succeeds {
+    any json.decode_strict<RulesEntry>(given) returned entry {
+      given == contents
+        and result.courses.size == entry.courses.size
+        and every i, course in result.courses { entry.is_course_of(course, entry.courses[i]) }
+    }
+  }
+
   file = json.decode_strict<RulesEntry>(contents) catch e { fail BadRules { reason: "{e}" } }
   file.check_exam_groups(file.exam_groups, "exam_groups")
   check_list(file.subjects, "subjects")
@@ -55,6 +109,8 @@ pub fn parse(contents: [u8]) -> Rules {
 fn RulesEntry.exams(self) -> List<Code> { Set.of(@exam_groups.flat_map(group => group)).keys() }
 
 fn RulesEntry.read_course(self, course: CourseEntry) -> Course {
+  claim if succeeds { @is_course_of(result, course) }
+
   if course.routes.is_empty() { fail bad(course.code, "it has no routes") }
   var routes = List<Route>()
   for index, route in course.routes {
@@ -65,6 +121,8 @@ fn RulesEntry.read_course(self, course: CourseEntry) -> Course {
 }
 
 fn RulesEntry.read_route(self, route: RouteEntry, place: Str) -> Route {
+  claim if succeeds { @is_route_of(result, route) }
+
   exam_groups = route.exam_groups else @exam_groups
   @check_exam_groups(exam_groups, "{place}, exam_groups")
   check_list(route.compulsory.keys() + route.choices.map(choice => choice.name), place)
@@ -72,10 +130,16 @@ fn RulesEntry.read_route(self, route: RouteEntry, place: Str) -> Route {
 
   var requirements = List<Requirement>()
   for name, grade in route.compulsory {
+    invariant places(requirements)
+      == compulsory_places(route.compulsory.entry_list()[..requirements.size])
+
     requirements.push(Requirement { name, subjects: [name], minimum: read_minimum(grade, place) })
   }
 
-  for choice in route.choices {
+  for at, choice in route.choices {
+    invariant places(requirements)
+      == compulsory_places(route.compulsory.entry_list()) + @group_places(route.choices[..at])
+
     requirements.append(@read_choice(choice, "{place}, {choice.name}"))
   }
 
@@ -87,6 +151,8 @@ fn RulesEntry.read_route(self, route: RouteEntry, place: Str) -> Route {
 }
 
 fn RulesEntry.read_choice(self, choice: ChoiceEntry, place: Str) -> List<Requirement> {
+  claim if succeeds { places(result) == @choice_places(choice) }
+
   subjects = choice.from else @subjects
   check_list(subjects, place)
   check_known(subjects, @subjects, place)

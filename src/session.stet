@@ -14,15 +14,24 @@ pub type Session { current: Application? = none }
 pub fn Session.new() -> Session { Session {} }
 
 pub fn Session.reply_to(edit self, rules: Rules, command: Command) -> Text {
-  // The command is either carried out, or refused with nothing changed.
-  claim (Session.run returned result and is_carried_out(command, old @current, @current))
+  claim @has_answered(old self, rules, command, result)
+  claim Session.run returned result
     or (replies.refused returned result and identical(self, old self))
 
-  claim if Session.run returned _ and old @current is some(entry) {
-    is_answer(result, command, entry, rules)
-  }
-
   @run(rules, command) catch reason { replies.refused(reason) }
+}
+
+// The command was either refused with nothing changed, or carried out and rightly answered.
+pub spec fn Session.has_answered(
+  self,
+  before: Session,
+  rules: Rules,
+  command: Command,
+  reply: [u8],
+) -> Bool {
+  ("ERR ".bytes.is_prefix_of(reply) and identical(self, before))
+    or (is_carried_out(command, before.current, @current)
+      and is_answer(reply, command, before.current, rules))
 }
 
 // What an accepted command does to the applicant's record.
@@ -46,7 +55,7 @@ spec fn is_carried_out(command: Command, before: Application?, after: Applicatio
 fn Session.run(edit self, rules: Rules, command: Command) -> Text fails Refusal {
   claim if succeeds { is_carried_out(command, old @current, @current) }
   claim if fails { identical(self, old self) }
-  claim if succeeds and old @current is some(entry) { is_answer(result, command, entry, rules) }
+  claim if succeeds { is_answer(result, command, old @current, rules) }
 
   // A confirmed applicant always gets a verdict on a course that exists.
   claim if command is :check(code) and old @current is some(entry) and entry.is_confirmed() {

@@ -19,6 +19,22 @@ pub const options: listener.Options = listener.Options {
 }
 
 pub fn handle_connection(edit connection: listener.Connection, rules: Rules) {
+  // Each command comes from the latest line, and is answered under the server's rules.
+  claim before protocol.parse(typed) {
+    last listener.Connection.read_line returned line and typed == line
+  }
+
+  claim before answer(_, given, asked) {
+    given == rules and last protocol.parse returned parsed and asked == parsed
+  }
+
+  // Its answer is sent before the next line is read.
+  claim before listener.Connection.read_line(_, _) {
+    if last answer returned reply {
+      any listener.Connection.send(_, sent) returned _ { sent == reply }
+    }
+  }
+
   connection.send(replies.greeting(rules))
   var dialogue = Session()
   loop {
@@ -44,6 +60,8 @@ pub fn handle_connection(edit connection: listener.Connection, rules: Rules) {
 // A search of every course can take seconds, so it runs on another thread, and other clerks carry
 // on.
 fn answer(edit dialogue: Session, rules: Rules, command: Command) -> Text {
+  claim if succeeds { dialogue.has_answered(old dialogue, rules, command, result) }
+
   if command is not :check(_) | :nearest | :resit { return dialogue.reply_to(rules, command) }
 
   // Only a shutdown cancels this.
