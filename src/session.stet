@@ -30,12 +30,17 @@ pub spec fn Session.has_answered(
   reply: [u8],
 ) -> Bool {
   ("ERR ".bytes.is_prefix_of(reply) and identical(self, before))
-    or (is_carried_out(command, before.current, @current)
+    or (is_carried_out(command, before.current, @current, rules)
       and is_answer(reply, command, before.current, rules))
 }
 
 // What an accepted command does to the applicant's record.
-spec fn is_carried_out(command: Command, before: Application?, after: Application?) -> Bool {
+spec fn is_carried_out(
+  command: Command,
+  before: Application?,
+  after: Application?,
+  rules: Rules,
+) -> Bool {
   if command is :applicant(number) {
     return after is some(new) and new.applicant == number and new.is_blank()
   }
@@ -47,13 +52,21 @@ spec fn is_carried_out(command: Command, before: Application?, after: Applicatio
     :grade(grades) => now.has_added(was, grades)
     :remove(subject) => now.has_removed(was, subject)
     :drop => now.has_dropped(was)
-    :read_back | :confirm | :check(_) => now.keeps(was)
+    :read_back | :confirm => now.keeps(was)
+    :check(code) => now.keeps(was)
+      and any course in rules.courses { course.code == code and follows_verdict(now, course) }
     else => identical(now, was)
   }
 }
 
+// Advice mode is open, on this course, exactly if the check failed.
+spec fn follows_verdict(entry: Application, course: Course) -> Bool {
+  is_qualified = eligibility.qualifies(course, entry.entered())
+  entry.advising_on() == if is_qualified { none } else { some(course.code) }
+}
+
 fn Session.run(edit self, rules: Rules, command: Command) -> Text fails Refusal {
-  claim if succeeds { is_carried_out(command, old @current, @current) }
+  claim if succeeds { is_carried_out(command, old @current, @current, rules) }
   claim if fails { identical(self, old self) }
   claim if succeeds { is_answer(result, command, old @current, rules) }
 
@@ -116,10 +129,7 @@ fn check(edit entry: Application, rules: Rules, course: Course) -> Text fails Re
   claim if fails { identical(entry, old entry) }
   claim succeeds == (old entry).is_confirmed()
   claim if succeeds { is_verdict(result, course, old entry, rules) }
-  claim if succeeds {
-    entry.advising_on()
-      == if eligibility.qualifies(course, entry.entered()) { none } else { some(course.code) }
-  }
+  claim if succeeds { follows_verdict(entry, course) }
 
   // The verdict that the clerk gets is the right one, for this applicant's confirmed results.
   claim before replies.qualified(applicant, named, approval) {
