@@ -12,6 +12,7 @@ import ./rules { Requirement }
 pub type CostTable {
   pub readonly requirements: [Requirement],
   subjects: List<Code>,
+  column_of: Map<Code, Int>,
   costs: List<u32>,
 }
 
@@ -24,10 +25,12 @@ pub fn CostTable.new(requirements: [Requirement]) -> CostTable {
 
   subjects = Set.of(requirements.flat_map(requirement => requirement.subjects)).keys()
   costs = requirements.flat_map(requirement => {
-    subjects.map(subject => if requirement.subjects.has(subject) { new_grade } else { forbidden })
+    allowed = Set.of(requirement.subjects)
+    subjects.map(subject => if allowed.has(subject) { new_grade } else { forbidden })
   })
 
-  CostTable { requirements, subjects, costs }
+  column_of = Map.of_pairs(List.filled_by(subjects.size, column => (subjects[column], column)))
+  CostTable { requirements, subjects, column_of, costs }
 }
 
 pub fn CostTable.assign(self, available: [Result]) -> Assignment {
@@ -42,7 +45,7 @@ pub fn CostTable.assign(self, available: [Result]) -> Assignment {
 fn CostTable.propose(self, available: [Result]) -> (List<Code>, List<Int>) {
   var costs = copy @costs
   for each in available {
-    column = @subjects.find(each.subject) else continue
+    column = @column_of.get(each.subject) else continue
     for row, requirement in @requirements {
       edit cost = costs[row * @subjects.size + column]
       if cost == new_grade and each.grade.is_at_least(requirement.minimum) { cost = already_held }
