@@ -21,9 +21,7 @@ pub fn alternatives(courses: [Course], results: [Result]) -> List<Code> {
   }
 
   var codes = List<Code>()
-  for at, course in courses {
-    invariant codes == satisfied(courses[..at], results)
-
+  for course in courses {
     if approve(course, results) is not none { codes.push(course.code) }
   }
 

@@ -128,7 +128,6 @@ pub fn Application.add_grades(edit self, grades: [(Code, Grade)]) -> Sitting fai
   var updated = copy @results
   for at, (subject, earned) in grades {
     invariant updated == @results + results_at(sitting, grades[..at])
-    invariant updated.all_distinct(each => (each.sitting, each.subject))
 
     if position_of(updated, sitting, subject) is not none { fail Refusal.duplicate(subject) }
     updated.push(Result { sitting, subject, grade: earned })

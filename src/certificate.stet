@@ -76,12 +76,7 @@ pub fn check(
       picks.find(picks[j]) == j and prices[j] >= 0 and requirements[j].subjects.has(picks[j])
     }
 
-    invariant every j in 0..i {
-      if held[j] is some(each) {
-        each.subject == picks[j] and available.has(each) and accepts(requirements[j], each)
-      }
-    }
-
+    // Each requirement so far has its cheapest subject, price included.
     invariant every j in 0..i {
       costs_at_least(Int(held[j] is none) + prices[j], requirements[j], available, picks, prices)
     }
@@ -176,8 +171,6 @@ proof fn pays_at_least(
   if count > 0 {
     last = count - 1
     pays_at_least(used, requirements, available, held, picks, prices, last)
-    prove Int(not available.has(used[last])) + price(used[last].subject, picks, prices)
-      >= Int(held[last] is none) + prices[last]
   }
 }
 

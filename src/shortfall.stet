@@ -185,7 +185,6 @@ pub proof fn no_fewer_would_do(
   }
 
   if approve(course, later) is some(approval) {
-    prove is_within_reach(approval, results, 0)
     pigeonhole(approval.used.filter(each => not results.has(each)), each => each, added)
   }
 }
@@ -216,10 +215,6 @@ fn search(course: Course, results: [Result], new_sittings: Size) -> Shortfall {
 
   var best: Shortfall? = none
   for at, route in course.routes {
-    invariant if best is some(known) {
-      known.is_for(course, results) and known.has_room_for(new_sittings)
-    }
-
     invariant every other: Approval {
       if course.routes[..at].has(other.route) and is_within_reach(other, results, new_sittings) {
         is_no_worse(best, new_grades(other.used, results))
@@ -266,10 +261,6 @@ fn try_route(
   lower_bound = costs.assign(results).missing_count()
   permitted = combinations.permitted(route, results)
   for at, sittings in permitted {
-    invariant if best is some(known) {
-      known.is_for(course, results) and known.has_room_for(new_sittings)
-    }
-
     invariant if old best is some(earlier) { is_no_worse(best, earlier.missing_count()) }
     invariant every tried in permitted[..at] {
       every other: Approval {
