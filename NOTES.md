@@ -23,4 +23,4 @@
 - If several approvals are possible, the one given is by the first route in the file, with the fewest sittings, and then the oldest. It names a subject's best grade in those sittings, but doesn't look for the best total.
 - Advice mode ends when a check passes, at CONFIRM, or when the confirmation is withdrawn. Another failed check moves it to that course.
 - If several ways of making up a shortfall are equally small, advice shows one of them.
-- A line that isn't a command, or is over 1,024 bytes, is refused, and the connection stays open. It's closed after 30 minutes of silence.
+- A line that isn't a command, or is over 1,024 bytes, is refused, and the connection stays open. It's closed after 30 minutes of silence, or at once if it begins with an HTTP request.
