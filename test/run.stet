@@ -6,13 +6,18 @@ import net
 import settings
 
 const sample_rules: [u8] = embed "../rules.json"
-const course_count = 200
-const subject_count = 80
+
+// Each course asks for A1s in three subjects in a row, and for `credits` more in any subjects.
+data University { courses: Int, subjects: Int, credits: Int }
+
+const large: University = University { courses: 200, subjects: 80, credits: 6 }
+const wide: University = University { courses: 400, subjects: 150, credits: 6 }
 
 fn main() {
   port = settings.port("PORT") else panic("PORT isn't set")
   with_server(port, sample_rules, () => many_clerks(port))
-  with_server(port, large_rules(), () => largest_applicant(port))
+  with_server(port, large.rules(), () => largest_applicant(port))
+  with_server(port, wide.rules(), () => nearest_of_many(port))
 }
 
 fn many_clerks(port: net.Port) {
@@ -40,7 +45,7 @@ fn largest_applicant(port: net.Port) {
   var script = "APPLICANT ADA\n"
   for sitting in 0..10 {
     script += "SITTING WAEC {2010 + sitting} 1\n"
-    for subject in 0..subject_count {
+    for subject in 0..large.subjects {
       script += "GRADE S{subject} {if subject % 10 == sitting { "A1" } else { "C4" }}\n"
     }
   }
@@ -50,20 +55,26 @@ fn largest_applicant(port: net.Port) {
   replies = read_to_end(clerk)
   expect_count(replies, "ERR ", 0)
   expect_count(replies, "OK NOT-QUALIFIED ADA C0 ", 1)
-  expect_count(replies, " BY 1\r\n", course_count - 1)
+  expect_count(replies, " BY 1\r\n", large.courses - 1)
   expect_count(replies, "OK RESIT C0 ", 1)
 }
 
-// Each course asks for A1s in three subjects in a row, and for six more credits.
-fn large_rules() -> Text {
-  subjects = List.filled_by(subject_count, i => "\"S{i}\"")
-  courses = List.filled_by(course_count, i => {
-    compulsory = List.filled_by(3, j => subjects[(i + j) % subject_count] + `: "A1"`).join(", ")
+fn nearest_of_many(port: net.Port) {
+  clerk = net.connect("127.0.0.1", port)
+  clerk.add("APPLICANT ADA\nSITTING WAEC 2024 1\nGRADE S0 C4\nREADBACK\nCONFIRM\n")
+  clerk.add("CHECK C0\nNEAREST\nQUIT\n")
+  expect_count(read_to_end(clerk), "SHORT ", wide.courses - 1)
+}
+
+fn University.rules(self) -> Text {
+  subjects = List.filled_by(@subjects, i => "\"S{i}\"")
+  courses = List.filled_by(@courses, i => {
+    compulsory = List.filled_by(3, j => subjects[(i + j) % @subjects] + `: "A1"`).join(", ")
     """
       \{"code": "C{i}", "name": "Course {i}", "routes": [\{
         "max_sittings": 2,
         "compulsory": \{{compulsory}\},
-        "choices": [\{"name": "OTHER", "count": 6, "grade": "C6"\}]
+        "choices": [\{"name": "OTHER", "count": {@credits}, "grade": "C6"\}]
       \}]\}
       """
   })
