@@ -11,13 +11,23 @@ const sample_rules: [u8] = embed "../rules.json"
 data University { courses: Int, subjects: Int, credits: Int }
 
 const large: University = University { courses: 200, subjects: 80, credits: 6 }
-const wide: University = University { courses: 400, subjects: 150, credits: 6 }
+
+// The rules file has no limit on its size, so these are outsized in each way that a search or a
+// reply can grow.
+const outsized: [University] = [
+  University { courses: 400, subjects: 150, credits: 6 },
+  University { courses: 20_000, subjects: 10, credits: 2 },
+  University { courses: 30, subjects: 3000, credits: 6 },
+  University { courses: 2, subjects: 5000, credits: 100 },
+]
 
 fn main() {
   port = settings.port("PORT") else panic("PORT isn't set")
   with_server(port, sample_rules, () => many_clerks(port))
   with_server(port, large.rules(), () => largest_applicant(port))
-  with_server(port, wide.rules(), () => nearest_of_many(port))
+  for university in outsized {
+    with_server(port, university.rules(), () => every_question(port, university))
+  }
 }
 
 fn many_clerks(port: net.Port) {
@@ -59,11 +69,23 @@ fn largest_applicant(port: net.Port) {
   expect_count(replies, "OK RESIT C0 ", 1)
 }
 
-fn nearest_of_many(port: net.Port) {
+// Whatever rules the server loaded, each question is answered in full, and the clerk still has the
+// applicant's results afterward. An F9 fills nothing, so every requirement is missing.
+fn every_question(port: net.Port, university: University) {
   clerk = net.connect("127.0.0.1", port)
-  clerk.add("APPLICANT ADA\nSITTING WAEC 2024 1\nGRADE S0 C4\nREADBACK\nCONFIRM\n")
-  clerk.add("CHECK C0\nNEAREST\nQUIT\n")
-  expect_count(read_to_end(clerk), "SHORT ", wide.courses - 1)
+  clerk.add("APPLICANT ADA\nSITTING WAEC 2024 1\nGRADE S0 F9\nREADBACK\nCONFIRM\n")
+  clerk.add("HELP\nCOURSES\nRULES C0\nCHECK C0\nNEAREST\nRESIT\nREADBACK\nQUIT\n")
+  replies = read_to_end(clerk)
+  requirements = 3 + university.credits
+  expect_count(replies, "\nERR ", 0)
+  expect_count(replies, "\nOK ", 13)
+  expect_count(replies, "\nCOURSE ", university.courses)
+  expect_count(replies, "\nNEEDS ", requirements)
+  expect_count(replies, " BY {requirements}\r\n", university.courses - 1)
+
+  // CHECK and RESIT each list what C0 lacks, and NEAREST lists what the other courses do.
+  expect_count(replies, "\nMISSING ", (university.courses + 1) * requirements)
+  expect_count(replies, "\nGRADE S0 F9\r\n", 2)
 }
 
 fn University.rules(self) -> Text {
