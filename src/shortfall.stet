@@ -104,7 +104,9 @@ pub fn Shortfall.missing(self) -> List<Requirement> {
 
 fn Shortfall.is_open(self, subject: Code, missing: Requirement) -> Bool {
   is_used = @held.any(each => each?.subject == subject)
-  is_reserved = @route.requirements.any(other => other != missing and other.subjects == [subject])
+
+  // Comparing whole requirements is slow, so it's left for the few that have just this subject.
+  is_reserved = @route.requirements.any(other => other.subjects == [subject] and other != missing)
   not is_used and not is_reserved
 }
 
