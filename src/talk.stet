@@ -1,7 +1,6 @@
 // Handles one connection: it reads each line, and sends the reply.
 import cores
 import net
-import tasks
 import server/listener
 import ./protocol { Command }
 import ./replies
@@ -10,12 +9,13 @@ import ./session { Session }
 
 const max_line_size = 1024
 
+// A connection has no cap on its memory. What a clerk can enter is limited, so what a search needs
+// depends on the size of the university's rules, and a cap would end an honest clerk's connection.
 pub const options: listener.Options = listener.Options {
   idle_timeout: 30m,  // A clerk may stop to talk to the applicant.
   shutdown_timeout: 4s,
   files_per_connection: 0,
   memory_per_connection: 256 << 10,
-  limits: tasks.Limits { cpu: :per_slice(10s), memory: 16 << 20 },
 }
 
 pub fn handle_connection(edit connection: listener.Connection, rules: Rules) {
