@@ -39,6 +39,8 @@ pub spec fn Application.entered(self) -> [Result] { @results }
 
 pub spec fn Application.named_sitting(self) -> Sitting? { @open_sitting }
 
+pub spec fn Application.is_read_back(self) -> Bool { @stage is not :entering }
+
 pub spec fn Application.is_confirmed(self) -> Bool { @stage is :confirmed(_) }
 
 pub spec fn Application.advising_on(self) -> Code? {

@@ -31,7 +31,19 @@ pub spec fn Session.has_answered(
 ) -> Bool {
   ("ERR ".bytes.is_prefix_of(reply) and identical(self, before))
     or (is_carried_out(command, before.current, @current, rules)
+      and skips_no_step(command, before.current, @current)
       and is_answer(reply, command, before.current, rules))
+}
+
+// Only READBACK makes these very results count as read back, and only a CONFIRM after that makes
+// them count as confirmed.
+spec fn skips_no_step(command: Command, before: Application?, after: Application?) -> Bool {
+  now = after else return true
+  if not now.is_read_back() { return true }
+  was = before else return false
+  now.entered() == was.entered()
+    and (was.is_read_back() or command is :read_back)
+    and if now.is_confirmed() { was.is_confirmed() or command is :confirm }
 }
 
 // What an accepted command does to the applicant's record.
@@ -67,6 +79,7 @@ spec fn follows_verdict(entry: Application, course: Course) -> Bool {
 
 fn Session.run(edit self, rules: Rules, command: Command) -> Text fails Refusal {
   claim if succeeds { is_carried_out(command, old @current, @current, rules) }
+  claim if succeeds { skips_no_step(command, old @current, @current) }
   claim if fails { identical(self, old self) }
   claim if succeeds { is_answer(result, command, old @current, rules) }
 
