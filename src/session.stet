@@ -29,10 +29,22 @@ pub spec fn Session.has_answered(
   command: Command,
   reply: [u8],
 ) -> Bool {
-  ("ERR ".bytes.is_prefix_of(reply) and identical(self, before))
+  ("ERR ".bytes.is_prefix_of(reply)
+      and identical(self, before)
+      and not is_owed_an_answer(command, before.current, rules))
     or (is_carried_out(command, before.current, @current, rules)
       and skips_no_step(command, before.current, @current)
       and is_answer(reply, command, before.current, rules))
+}
+
+// A confirmed applicant always gets a verdict on a course that exists, and in advice mode, advice.
+spec fn is_owed_an_answer(command: Command, current: Application?, rules: Rules) -> Bool {
+  entry = current else return false
+  match command {
+    :check(code) => entry.is_confirmed() and any course in rules.courses { course.code == code }
+    :nearest | :resit => any course in rules.courses { entry.advising_on() == course.code }
+    else => false
+  }
 }
 
 // Only READBACK makes these very results count as read back, and only a CONFIRM after that makes
@@ -81,6 +93,7 @@ fn Session.run(edit self, rules: Rules, command: Command) -> Text fails Refusal 
   claim if succeeds { is_carried_out(command, old @current, @current, rules) }
   claim if succeeds { skips_no_step(command, old @current, @current) }
   claim if fails { identical(self, old self) }
+  claim if is_owed_an_answer(command, old @current, rules) { succeeds }
   claim if succeeds { is_answer(result, command, old @current, rules) }
 
   // A confirmed applicant always gets a verdict on a course that exists.
