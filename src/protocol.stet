@@ -20,6 +20,14 @@ pub type Command =
   | help
   | quit
 
+// A line that spells no command still has a first word, which shows what it was meant to be.
+pub type Line = command(Command) | invalid(FirstWord, Refusal)
+
+pub type FirstWord = verb(Verb) | unknown | blank
+
+// A line that's too long is skipped without being read, so it could have been meant as anything.
+pub const too_long: Line = :invalid(:unknown, :line_too_long)
+
 pub table Verb | usage: Str                                | purpose: Str {
   applicant    | "APPLICANT number"                        | "begin an applicant, and forget the last one"
   sitting      | "SITTING exam year candidate-number"      | "begin a sitting, or return to one"
@@ -63,7 +71,39 @@ spec fn spells_grades(words: [[u8]], grades: [(Code, Grade)]) -> Bool {
   }
 }
 
-pub fn parse(line: [u8]) -> Command fails Refusal {
+pub spec fn Line.is_reading_of(self, typed: [u8]) -> Bool {
+  words = typed.utf8_lossy().upper_ascii().word_list()
+  match self {
+    :command(command) => spells(words, command)
+    :invalid(first, _) => begins_with(words, first)
+      and every command: Command { not spells(words, command) }
+  }
+}
+
+spec fn begins_with(words: [[u8]], first: FirstWord) -> Bool {
+  word = words.first() else return first is :blank
+  match first {
+    :verb(verb) => word.lower_ascii() == verb.name
+    :unknown => every verb: Verb { word.lower_ascii() != verb.name }
+    :blank => false
+  }
+}
+
+pub fn interpret(typed: [u8]) -> Line {
+  claim result.is_reading_of(typed)
+
+  command = parse(typed) catch refusal { return :invalid(first_word(typed), refusal) }
+  :command(command)
+}
+
+fn first_word(typed: [u8]) -> FirstWord {
+  text = typed.utf8_lossy().upper_ascii()
+  word = text.words().first() else return :blank
+  verb = Verb.from_name(word.lower_ascii()) else return :unknown
+  :verb(verb)
+}
+
+fn parse(line: [u8]) -> Command fails Refusal {
   spec typed = line.utf8_lossy().upper_ascii().word_list()
   claim if succeeds { spells(typed, result) }
   claim if fails {

@@ -16,6 +16,11 @@ expect parse("SITTING WAEC {each("1000", "9999")} 1") succeeds
 
 expect parse(each("APPLICANT Adé", "APPLICANT {"1".repeat(33)}")) fails :bad_word
 
+expect interpret("drop") == :command(:drop)
+expect interpret(" \tSitting NECO 25 222") == :invalid(:verb(:sitting), :bad_year)
+expect interpret(each("SITING NECO 2025 222", "SITTINGS")) == :invalid(:unknown, :unknown_command)
+expect interpret(each("", " \t\r")) == :invalid(:blank, :unknown_command)
+
 test "any line is a command or a refusal" (verb: Verb, rest: List<u8>) {
   _ = parse(concat([verb.name, " ", rest])) catch reason {
     expect reason != :unknown_command

@@ -3,7 +3,7 @@ import ./advice
 import ./answers { is_answer, is_verdict }
 import ./application { Application }
 import ./eligibility
-import ./protocol { Command }
+import ./protocol { Command, Line }
 import ./refusal { Refusal }
 import ./replies
 import ./rules { Course, Rules }
@@ -13,25 +13,28 @@ pub type Session { current: Application? = none }
 
 pub fn Session.new() -> Session { Session {} }
 
-pub fn Session.reply_to(edit self, rules: Rules, command: Command) -> Text {
-  claim @has_answered(old self, rules, command, result)
+pub fn Session.reply_to(edit self, rules: Rules, line: Line) -> Text {
+  claim @has_answered(old self, rules, line, result)
   claim Session.run returned result
     or (replies.refused returned result and identical(self, old self))
 
-  @run(rules, command) catch reason { replies.refused(reason) }
+  match line {
+    :command(command) => @run(rules, command) catch reason { replies.refused(reason) }
+    :invalid(_, reason) => replies.refused(reason)
+  }
 }
 
-// The command was either refused with nothing changed, or carried out and rightly answered.
+// The line was either refused with nothing changed, or carried out and rightly answered.
 pub spec fn Session.has_answered(
   self,
   before: Session,
   rules: Rules,
-  command: Command,
+  line: Line,
   reply: [u8],
 ) -> Bool {
-  ("ERR ".bytes.is_prefix_of(reply)
-      and identical(self, before)
-      and not is_owed_an_answer(command, before.current, rules))
+  is_refused = "ERR ".bytes.is_prefix_of(reply) and identical(self, before)
+  :command(command) = line else return is_refused
+  (is_refused and not is_owed_an_answer(command, before.current, rules))
     or (is_carried_out(command, before.current, @current, rules)
       and skips_no_step(command, before.current, @current)
       and is_answer(reply, command, before.current, rules))

@@ -9,7 +9,7 @@ const sample_rules: [u8] = embed "../rules.json"
 fn last_reply(script: Str) -> Text {
   rules = rules_file.parse(sample_rules)
   var clerk = Session(), reply = ""
-  for line in script.lines() { reply = clerk.reply_to(rules, protocol.parse(line)) }
+  for line in script.lines() { reply = clerk.reply_to(rules, protocol.interpret(line)) }
 
   reply.lines().join("\n")
 }
@@ -207,10 +207,8 @@ test "random dialogues agree with the model, and reach every kind of reply" {
     rules = rules_file.parse(drawn.rules_file(courses))
     expect rules.courses == courses
 
-    outcomes = dialogue.play(edit rng, courses, line => {
-      command = protocol.parse(line) catch refusal { return replies.refused(refusal) }
-      clerk.reply_to(rules, command)
-    })
+    outcomes =
+      dialogue.play(edit rng, courses, line => clerk.reply_to(rules, protocol.interpret(line)))
 
     for outcome in outcomes { seen.increment(outcome) }
   }

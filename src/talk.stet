@@ -2,7 +2,7 @@
 import cores
 import net
 import server/listener
-import ./protocol { Command }
+import ./protocol { Line }
 import ./replies
 import ./rules { Rules }
 import ./session { Session }
@@ -19,13 +19,14 @@ pub const options: listener.Options = listener.Options {
 }
 
 pub fn handle_connection(edit connection: listener.Connection, rules: Rules) {
-  // Each command comes from the latest line, and is answered under the server's rules.
-  claim before protocol.parse(typed) {
-    last listener.Connection.read_line returned line and typed == line
-  }
-
+  // Each answer is to the latest line, under the server's rules.
   claim before answer(_, given, asked) {
-    given == rules and last protocol.parse returned parsed and asked == parsed
+    given == rules
+      and if last listener.Connection.read_line returned typed {
+        asked.is_reading_of(typed)
+      } else {
+        asked is :invalid(:unknown, :line_too_long)
+      }
   }
 
   // Its answer is sent before the next line is read.
@@ -39,35 +40,29 @@ pub fn handle_connection(edit connection: listener.Connection, rules: Rules) {
   var dialogue = Session()
   loop {
     connection.mark_idle()  // A shutdown doesn't wait for a connection that is between requests.
-    line = connection.read_line(max_line_size) catch :too_long {
+    line = protocol.interpret(connection.read_line(max_line_size)) catch :too_long {
       connection.skip_line()
-      connection.send(replies.refused(:line_too_long))
-      continue
+      protocol.too_long
     }
 
     // A bad line leaves the connection open, or a typing slip would lose the clerk's work. That
     // gives another protocol's client nothing, since no command reaches beyond its own connection.
-    command = protocol.parse(line) catch refusal {
-      connection.send(replies.refused(refusal))
-      continue
-    }
-
-    connection.send(answer(edit dialogue, rules, command))
-    if command is :quit { return }
+    connection.send(answer(edit dialogue, rules, line))
+    if line is :command(:quit) { return }
   }
 }
 
 // A search of every course can take seconds, so it runs on another thread, and other clerks carry
 // on.
-fn answer(edit dialogue: Session, rules: Rules, command: Command) -> Text {
-  claim if succeeds { dialogue.has_answered(old dialogue, rules, command, result) }
+fn answer(edit dialogue: Session, rules: Rules, line: Line) -> Text {
+  claim if succeeds { dialogue.has_answered(old dialogue, rules, line, result) }
 
-  if command is not :check(_) | :nearest | :resit { return dialogue.reply_to(rules, command) }
+  if line is not :command(:check(_) | :nearest | :resit) { return dialogue.reply_to(rules, line) }
 
   // Only a shutdown cancels this.
   (updated, reply) = cores.compute(() => {
     var draft = copy dialogue
-    text = draft.reply_to(rules, command)
+    text = draft.reply_to(rules, line)
     (draft, text)
   }) else fail listener.EndReason.draining
 
