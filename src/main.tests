@@ -100,3 +100,95 @@ test "the server doesn't start if its rules are bad or missing" with scenarios {
     expect since.exit_codes() == [2]
   })
 }
+
+// ## After a refused line
+
+// Runs the scenario on a new connection, where Ada has one sitting open, with no Physics.
+fn with_ada(scenario: fn()) {
+  with_server(() => {
+    connect("a")
+    accepts(["APPLICANT ADA", "SITTING WAEC 2024 111"])
+    accepts(["GRADE ENGLISH C5 MATHS B3 CHEMISTRY C4 BIOLOGY B2"])
+    scenario()
+  })
+}
+
+const adas_read_back: List<Text> = [
+  "SITTING WAEC 2024 111",
+  "GRADE ENGLISH C5",
+  "GRADE MATHS B3",
+  "GRADE CHEMISTRY C4",
+  "GRADE BIOLOGY B2",
+  "OK READBACK ADA send CONFIRM if this is right",
+]
+
+fn ask(line: Str) -> List<Text> { send("a", "{line}\n").lines().map(each => copy each) }
+
+fn accepts(lines: [Str]) {
+  for line in lines {
+    expect ask(line).last() is some(last) and last.starts_with("OK ")
+  }
+}
+
+fn refuses(line: Str, word: Str) {
+  expect ask(line) is [reply] and reply.starts_with("ERR {word} ")
+}
+
+test "two sittings don't pass as one, when the second one's SITTING is refused" with scenarios {
+  with_ada(() => {
+    refuses("SITTING NECO 25 222", "BAD-YEAR")
+    refuses("GRADE PHYSICS C6", "NO-SITTING")
+    accepts(["SITTING NECO 2025 222", "GRADE PHYSICS C6", "READBACK", "CONFIRM"])
+    expect ask("CHECK MEDICINE").last_items(4) == [
+      "MISSING PHYSICS: C6 IN PHYSICS",
+      "ALTERNATIVE MICROBIOLOGY",
+      "ALTERNATIVE AGRICULTURE",
+      "OK NOT-QUALIFIED ADA MEDICINE advice is open: send NEAREST or RESIT",
+    ]
+
+    approval = ask("CHECK MICROBIOLOGY")
+    expect approval.last() == "OK QUALIFIED ADA MICROBIOLOGY"
+    expect approval.has("USED PHYSICS: PHYSICS C6 FROM NECO 2025 222")
+  })
+}
+
+test "nothing is taken out after a refused SITTING, until one is accepted" with scenarios {
+  with_ada(() => {
+    refuses("sitting neko 2025 222", "UNKNOWN-EXAM")
+    refuses("REMOVE MATHS", "NO-SITTING")
+    refuses("DROP", "NO-SITTING")
+    expect ask("READBACK") == adas_read_back
+    accepts(["SITTING WAEC 2024 111"])
+    expect ask("REMOVE MATHS") == ["OK REMOVED MATHS"]
+  })
+}
+
+test "a first word that's no command closes the sitting" with scenarios {
+  with_ada(() => {
+    refuses("SITING NECO 2025 222", "UNKNOWN-COMMAND")
+    refuses("GRADE PHYSICS C6", "NO-SITTING")
+    expect ask("READBACK") == adas_read_back
+  })
+}
+
+test "a blank line or a refused GRADE leaves the sitting open" with scenarios {
+  with_ada(() => {
+    refuses("", "UNKNOWN-COMMAND")
+    refuses("GRADE PHYSICS C7", "BAD-GRADE")
+    refuses("GRADE PHYSICS", "USAGE")
+    expect ask("GRADE PHYSICS C6") == ["OK ADDED 1 TO WAEC 2024 111"]
+  })
+}
+
+test "an eleventh sitting's grades don't go under the tenth" with scenarios {
+  with_ada(() => {
+    for year in 2011..=2019 { accepts(["SITTING NECO {year} 1", "GRADE CIVIC F9"]) }
+    refuses("SITTING NECO 2025 222", "TOO-MANY-SITTINGS")
+    refuses("GRADE PHYSICS C6", "NO-SITTING")
+
+    listing = ask("READBACK")
+    expect listing.count(line => line.starts_with("SITTING ")) == 10
+    expect listing.count(line => line.starts_with("GRADE ")) == 13
+    expect not listing.any(line => line.contains("PHYSICS"))
+  })
+}
