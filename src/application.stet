@@ -63,6 +63,10 @@ pub spec fn Application.has_opened(self, before: Application, sitting: Sitting) 
   @applicant == before.applicant and @results == before.results and @open_sitting == sitting
 }
 
+pub spec fn Application.has_closed(self, before: Application) -> Bool {
+  identical(self, Application { ..before, open_sitting: none })
+}
+
 pub spec fn Application.has_added(self, before: Application, grades: [(Code, Grade)]) -> Bool {
   @applicant == before.applicant
     and before.open_sitting is some(sitting)

@@ -25,7 +25,8 @@ fn refused(word: Str) -> Refused { Refused { word } }
 pub fn play(edit rng: Rng, courses: [Course], send: fn(Str) -> Text) -> List<Text> {
   var desk = Desk {}, outcomes = List<Text>()
   for step in drawn.steps(edit rng) {
-    reply = send(step.typed(edit rng))
+    typed = step.typed(edit rng)
+    reply = send(typed)
     lines = reply.lines().map(line => copy line)
     expect reply == lines.join("\r\n") + "\r\n"
     outcomes.push(lines[lines.size - 1].words().list().first_items(2).join(" "))
@@ -34,6 +35,7 @@ pub fn play(edit rng: Rng, courses: [Course], send: fn(Str) -> Text) -> List<Tex
     var draft = copy desk
     draft.follow(step, lines, courses) catch Refused { word } {
       expect lines.size == 1 and reply.starts_with("ERR {word} ")
+      desk.follow_refusal(typed)
       continue
     }
 
@@ -125,6 +127,15 @@ fn Desk.follow(edit self, step: Step, lines: [Text], courses: [Course]) {
         == "OK RESIT {course.code} pass what's missing at one sitting of any of those"
       judge.resit(details, course, @entered)
     }
+  }
+}
+
+// Only the line's length and its first word matter, and not why it was refused.
+fn Desk.follow_refusal(edit self, typed: Str) {
+  if typed.size > 1024 {
+    @open = none
+  } else if typed.upper_ascii().words().first() is some(first) {
+    if first == "SITTING" or not drawn.commands.has(first) { @open = none }
   }
 }
 

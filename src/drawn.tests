@@ -94,6 +94,11 @@ pub type Step =
   | resit
   | slip(line: Text, refusal: Text)
 
+pub const commands: List<Text> = [
+  "APPLICANT", "SITTING", "GRADE", "REMOVE", "DROP", "READBACK", "CONFIRM",
+  "CHECK", "NEAREST", "RESIT", "COURSES", "RULES", "HELP", "QUIT",
+]
+
 const slips: List<(Text, Text)> = [
   ("GRAID A A1", "UNKNOWN-COMMAND"),
   ("GRADE A A1 B", "USAGE"),
@@ -102,18 +107,21 @@ const slips: List<(Text, Text)> = [
   ("GRADE A A1 MAGIC A1", "UNKNOWN-SUBJECT"),
   ("SITTING WAEC 02024 1", "BAD-YEAR"),
   ("SITTING WACE 2024 1", "UNKNOWN-EXAM"),
+  ("SITTING WAEC 2024 N.2", "BAD-WORD"),
   ("APPLICANT A.B", "BAD-WORD"),
+  ("", "UNKNOWN-COMMAND"),
 ]
 
 // The steps come in runs that a real clerk might type, or few would get as far as a verdict.
 pub fn steps(edit rng: Rng) -> List<Step> {
   var drawn = List<Step>()
-  for _ in 0..60 {
-    match rng.below(20) {
+  for _ in 0..70 {
+    match rng.below(23) {
       0 => drawn.push(:applicant(one_of(edit rng, ["ADA", "BAYO"])))
       1..=6 => drawn.append([sitting(edit rng), grades(edit rng)])
       7..=9 => drawn.append([:read_back, :confirm])
       10..=12 => drawn.append([:read_back, :confirm, check(edit rng), :nearest, :resit])
+      13..=15 => drawn.append([slip(edit rng), any_step(edit rng), grades(edit rng)])
       else => drawn.push(any_step(edit rng))
     }
   }
@@ -124,7 +132,6 @@ pub fn steps(edit rng: Rng) -> List<Step> {
 }
 
 fn any_step(edit rng: Rng) -> Step {
-  (line, refusal) = one_of(edit rng, slips)
   choices: List<Step> = [
     sitting(edit rng),
     grades(edit rng),
@@ -135,10 +142,22 @@ fn any_step(edit rng: Rng) -> Step {
     check(edit rng),
     :nearest,
     :resit,
-    :slip(line, refusal),
+    slip(edit rng),
   ]
 
   one_of(edit rng, choices)
+}
+
+// Any command may have too many words, lose a letter or be too long.
+fn slip(edit rng: Rng) -> Step {
+  command = one_of(edit rng, commands)
+  (line, refusal) = one_of(edit rng, slips)
+  match rng.below(8) {
+    0 | 1 => :slip("{command} WAEC 2024 1 2 3", "USAGE")
+    2 => :slip("{command[1..]} WAEC 2024 1", "UNKNOWN-COMMAND")
+    3 => :slip(one_of(edit rng, [command, ""]).pad_end(1025), "TOO-LONG")
+    else => :slip(line, refusal)
+  }
 }
 
 fn check(edit rng: Rng) -> Step { :check(one_of(edit rng, course_codes + ["MAGIC"])) }
@@ -171,7 +190,7 @@ pub fn Step.typed(self, edit rng: Rng) -> Text {
     :check(code) => "CHECK {code}"
     :nearest => "NEAREST"
     :resit => "RESIT"
-    :slip(slip, _) => slip
+    :slip(mistyped, _) => mistyped
   }
 
   one_of(edit rng, [line, line.lower_ascii(), " {line.replace(" ", " \t")} "])

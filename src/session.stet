@@ -16,7 +16,7 @@ pub fn Session.new() -> Session { Session {} }
 pub fn Session.reply_to(edit self, rules: Rules, line: Line) -> Text {
   claim @has_answered(old self, rules, line, result)
   claim Session.run returned result
-    or (replies.refused returned result and identical(self, old self))
+    or (replies.refused returned result and follows_refusal(line, old @current, @current))
 
   match line {
     :command(command) => @run(rules, command) catch reason { replies.refused(reason) }
@@ -24,7 +24,7 @@ pub fn Session.reply_to(edit self, rules: Rules, line: Line) -> Text {
   }
 }
 
-// The line was either refused with nothing changed, or carried out and rightly answered.
+// The line was either refused, or carried out and rightly answered.
 pub spec fn Session.has_answered(
   self,
   before: Session,
@@ -32,12 +32,33 @@ pub spec fn Session.has_answered(
   line: Line,
   reply: [u8],
 ) -> Bool {
-  is_refused = "ERR ".bytes.is_prefix_of(reply) and identical(self, before)
+  is_refused = "ERR ".bytes.is_prefix_of(reply) and follows_refusal(line, before.current, @current)
   :command(command) = line else return is_refused
   (is_refused and not is_owed_an_answer(command, before.current, rules))
     or (is_carried_out(command, before.current, @current, rules)
       and skips_no_step(command, before.current, @current)
       and is_answer(reply, command, before.current, rules))
+}
+
+// What a refused line does to the applicant's record.
+spec fn follows_refusal(line: Line, before: Application?, after: Application?) -> Bool {
+  was = before else return after is none
+  match line {
+    :command(:sitting(_)) | :invalid(:verb(:sitting) | :unknown, _) =>
+      after is some(now) and now.has_closed(was)
+    else => identical(after, before)
+  }
+}
+
+// Grades go only to the open sitting. So if one is open, the latest line that could have been a
+// SITTING has to have named it, and been accepted.
+pub spec fn Session.is_at_named_sitting(self, before: Session, line: Line, reply: [u8]) -> Bool {
+  open = @current?.named_sitting() else return true
+  match line {
+    :command(:sitting(named)) => open == named and "OK ".bytes.is_prefix_of(reply)
+    :invalid(:verb(:sitting) | :unknown, _) => false
+    else => before.current?.named_sitting() == open
+  }
 }
 
 // A confirmed applicant always gets a verdict on a course that exists, and in advice mode, advice.

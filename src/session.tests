@@ -207,8 +207,10 @@ test "random dialogues agree with the model, and reach every kind of reply" {
     rules = rules_file.parse(drawn.rules_file(courses))
     expect rules.courses == courses
 
-    outcomes =
-      dialogue.play(edit rng, courses, line => clerk.reply_to(rules, protocol.interpret(line)))
+    outcomes = dialogue.play(edit rng, courses, typed => {
+      line = if typed.size > 1024 { protocol.too_long } else { protocol.interpret(typed) }
+      clerk.reply_to(rules, line)
+    })
 
     for outcome in outcomes { seen.increment(outcome) }
   }
@@ -216,5 +218,5 @@ test "random dialogues agree with the model, and reach every kind of reply" {
   // Ten commands, CHECK with both verdicts, and every refusal but an eleventh sitting, which
   // has its own test.
   expect seen.count((outcome, count) => outcome.starts_with("OK") and count >= 20) == 11
-  expect seen.count((outcome, count) => outcome.starts_with("ERR") and count >= 20) == 16
+  expect seen.count((outcome, count) => outcome.starts_with("ERR") and count >= 20) == 17
 }
