@@ -23,7 +23,7 @@
 - A sitting is known by its examination, year and candidate number together. The year only has to be four digits, from 1000 to 9999. A sitting with no grades doesn't count.
 - A second grade for a subject in one sitting is refused. To correct a grade, REMOVE it first.
 - A subject that the rules don't list is refused. An absent, withheld or awaited result has no grade, so it's left out.
-- Any SITTING or READBACK withdraws a confirmation, even if no grade changes.
+- Any accepted SITTING or READBACK withdraws a confirmation, even if no grade changes.
 - If several approvals are possible, the one given is by the first route in the file, with the fewest sittings, and then the combination whose latest sitting is oldest. It names a subject's best grade in those sittings, but doesn't look for the best total.
 - Advice mode ends when a check passes, at CONFIRM, or when the confirmation is withdrawn. Another failed check moves it to that course.
 - If several ways of making up a shortfall are equally small, advice shows one of them.

@@ -120,6 +120,13 @@ pub fn Application.open(edit self, sitting: Sitting) fails Refusal {
   @stage = :entering
 }
 
+// No grade changes, so a read-back or a confirmation still stands.
+pub fn Application.close_sitting(edit self) {
+  claim @has_closed(old self)
+
+  @open_sitting = none
+}
+
 // A subject that's already there is refused. Replacing it would let the order of entry matter, and
 // would hide that the clerk forgot to begin the next sitting.
 pub fn Application.add_grades(edit self, grades: [(Code, Grade)]) -> Sitting fails Refusal {

@@ -1,6 +1,6 @@
 import ./names { Code }
 
-// Why a command was refused. A refused command changes nothing.
+// Why a command was refused.
 pub type Refusal =
   | unknown_command
   | line_too_long

@@ -19,9 +19,22 @@ pub fn Session.reply_to(edit self, rules: Rules, line: Line) -> Text {
     or (replies.refused returned result and follows_refusal(line, old @current, @current))
 
   match line {
-    :command(command) => @run(rules, command) catch reason { replies.refused(reason) }
-    :invalid(_, reason) => replies.refused(reason)
+    :command(command) => @run(rules, command) catch reason { @refuse(line, reason) }
+    :invalid(_, reason) => @refuse(line, reason)
   }
+}
+
+// A clerk may not see the refusal, and go on to type grades for the sitting that the line was meant
+// to begin. Those mustn't go to the last one.
+fn Session.refuse(edit self, line: Line, reason: Refusal) -> Text {
+  match line {
+    :command(:sitting(_)) | :invalid(:verb(:sitting) | :unknown, _) => {
+      if edit @current is some(entry) { entry.close_sitting() }
+    }
+    else => {}
+  }
+
+  replies.refused(reason)
 }
 
 // The line was either refused, or carried out and rightly answered.

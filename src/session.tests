@@ -73,9 +73,9 @@ test "only the university's examinations and subjects are taken" {
   expect last_reply("{ada}\nGRADE MATH A1").starts_with("ERR UNKNOWN-SUBJECT MATH ")
 }
 
-test "GRADE names its sitting, in case the clerk didn't see that a SITTING was refused" {
-  expect last_reply("{ada}\nSITTING WACE 2026 1\nGRADE CIVIC A1")
-    == "OK ADDED 1 TO NECO 2025 2510123456AB"
+test "GRADE names its sitting, and has none after a SITTING is refused" {
+  expect last_reply("{ada}\nGRADE CIVIC A1") == "OK ADDED 1 TO NECO 2025 2510123456AB"
+  expect last_reply("{ada}\nSITTING WACE 2026 1\nGRADE CIVIC A1").starts_with("ERR NO-SITTING ")
 }
 
 test "a new applicant inherits nothing" {
