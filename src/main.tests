@@ -192,3 +192,29 @@ test "an eleventh sitting's grades don't go under the tenth" with scenarios {
     expect not listing.any(line => line.contains("PHYSICS"))
   })
 }
+
+test "the next person's grades don't approve Ada, when their APPLICANT is refused" with scenarios {
+  with_ada(() => {
+    accepts(["READBACK", "CONFIRM"])
+    refuses("APPLICANT 2027 1234AB", "USAGE")
+    refuses("SITTING NECO 2025 222", "NO-APPLICANT")
+    refuses("GRADE PHYSICS C6", "NO-APPLICANT")
+    refuses("READBACK", "NO-APPLICANT")
+    refuses("CHECK MICROBIOLOGY", "NO-APPLICANT")
+    expect ask("COURSES").count(line => line.starts_with("COURSE ")) == 6
+    accepts(["APPLICANT 20271234AB"])
+    refuses("READBACK", "NO-GRADES")
+  })
+}
+
+test "an APPLICANT that's misspelt or too long only closes the sitting" with scenarios {
+  with_ada(() => {
+    match each(0..2) {
+      0 => refuses("APLICANT BAYO", "UNKNOWN-COMMAND")
+      else => refuses("APPLICANT BAYO".pad_end(1025), "TOO-LONG")
+    }
+
+    refuses("GRADE PHYSICS C6", "NO-SITTING")
+    expect ask("READBACK") == adas_read_back
+  })
+}
