@@ -135,6 +135,7 @@ fn Desk.follow_refusal(edit self, typed: Str) {
   if typed.size > 1024 {
     @open = none
   } else if typed.upper_ascii().words().first() is some(first) {
+    if first == "APPLICANT" { self = Desk {} }
     if first == "SITTING" or not drawn.commands.has(first) { @open = none }
   }
 }

@@ -121,7 +121,7 @@ pub fn steps(edit rng: Rng) -> List<Step> {
       1..=6 => drawn.append([sitting(edit rng), grades(edit rng)])
       7..=9 => drawn.append([:read_back, :confirm])
       10..=12 => drawn.append([:read_back, :confirm, check(edit rng), :nearest, :resit])
-      13..=15 => drawn.append([slip(edit rng), any_step(edit rng), grades(edit rng)])
+      13..=15 => drawn.append(unnoticed_slip(edit rng))
       else => drawn.push(any_step(edit rng))
     }
   }
@@ -129,6 +129,16 @@ pub fn steps(edit rng: Rng) -> List<Step> {
   // A few lines come before the first applicant.
   drawn.insert(rng.below(4), :applicant("ADA"))
   drawn
+}
+
+// The clerk types on for a while. After a bad APPLICANT, they then begin again.
+fn unnoticed_slip(edit rng: Rng) -> List<Step> {
+  var run: List<Step> = [slip(edit rng), any_step(edit rng), grades(edit rng)]
+  if run[0] is :slip(line, _) and line.starts_with("APPLICANT") {
+    run.append([sitting(edit rng), grades(edit rng), :applicant("BAYO")])
+  }
+
+  run
 }
 
 fn any_step(edit rng: Rng) -> Step {

@@ -57,9 +57,21 @@ pub spec fn Session.has_answered(
 spec fn follows_refusal(line: Line, before: Application?, after: Application?) -> Bool {
   was = before else return after is none
   match line {
+    :command(:applicant(_)) | :invalid(:verb(:applicant), _) => after is none
     :command(:sitting(_)) | :invalid(:verb(:sitting) | :unknown, _) =>
       after is some(now) and now.has_closed(was)
     else => identical(after, before)
+  }
+}
+
+// Grades go only to the current applicant. So if there is one, the latest APPLICANT line has to
+// have named them, and been accepted.
+pub spec fn Session.is_at_named_applicant(self, before: Session, line: Line, reply: [u8]) -> Bool {
+  now = @current else return true
+  match line {
+    :command(:applicant(number)) => now.applicant == number and "OK ".bytes.is_prefix_of(reply)
+    :invalid(:verb(:applicant), _) => false
+    else => before.current is some(was) and was.applicant == now.applicant
   }
 }
 

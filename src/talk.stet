@@ -56,6 +56,7 @@ pub fn handle_connection(edit connection: listener.Connection, rules: Rules) {
 // on.
 fn answer(edit dialogue: Session, rules: Rules, line: Line) -> Text {
   claim if succeeds { dialogue.has_answered(old dialogue, rules, line, result) }
+  claim if succeeds { dialogue.is_at_named_applicant(old dialogue, line, result) }
   claim if succeeds { dialogue.is_at_named_sitting(old dialogue, line, result) }
 
   if line is not :command(:check(_) | :nearest | :resit) { return dialogue.reply_to(rules, line) }
