@@ -24,10 +24,11 @@ pub fn Session.reply_to(edit self, rules: Rules, line: Line) -> Text {
   }
 }
 
-// A clerk may not see the refusal, and go on to type grades for the sitting that the line was meant
-// to begin. Those mustn't go to the last one.
+// A clerk may not see the refusal, and go on to type grades for the applicant or the sitting that
+// the line was meant to begin. Those mustn't go to the last one.
 fn Session.refuse(edit self, line: Line, reason: Refusal) -> Text {
   match line {
+    :command(:applicant(_)) | :invalid(:verb(:applicant), _) => @current = none
     :command(:sitting(_)) | :invalid(:verb(:sitting) | :unknown, _) => {
       if edit @current is some(entry) { entry.close_sitting() }
     }
