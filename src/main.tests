@@ -218,3 +218,17 @@ test "an APPLICANT that's misspelt or too long only closes the sitting" with sce
     expect ask("READBACK") == adas_read_back
   })
 }
+
+test "a line that's too long closes the sitting, and loses nothing else" with scenarios {
+  with_ada(() => {
+    accepts(["READBACK", "CONFIRM"])
+    expect ask("CHECK MEDICINE").last() is some(last) and last.starts_with("OK NOT-QUALIFIED ")
+    refuses("X".repeat(1025), "TOO-LONG")
+
+    advice = ask("RESIT")
+    expect advice.count(line => line.starts_with("MISSING ")) == 5
+    expect advice.last() == "OK RESIT MEDICINE pass what's missing at one sitting of any of those"
+    refuses("GRADE PHYSICS C6", "NO-SITTING")
+    expect ask("READBACK") == adas_read_back
+  })
+}
