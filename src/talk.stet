@@ -29,7 +29,24 @@ pub fn handle_connection(edit connection: listener.Connection, rules: Rules) {
       }
   }
 
-  // Its answer is sent before the next line is read.
+  // Each line finds the session exactly as the last line's answer left it.
+  claim before answer(found, _, _) {
+    if answer called {
+      last answer(left) returned _ and identical(found, left)
+    } else {
+      identical(found, Session())
+    }
+  }
+
+  // Each line is answered once, and its answer is sent before the next line is read.
+  claim before answer(_, _, _) {
+    answer.calls.size + 1 == listener.Connection.read_line.calls.size
+  }
+
+  claim before listener.Connection.read_line(_, _) {
+    answer.calls.size == listener.Connection.read_line.calls.size
+  }
+
   claim before listener.Connection.read_line(_, _) {
     if last answer returned reply {
       any listener.Connection.send(_, sent) returned _ { sent == reply }
