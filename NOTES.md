@@ -12,6 +12,11 @@ None.
 6. The grades that advice calls missing would be enough, if their sittings may be combined with the ones that it keeps, and no fewer would.
 7. Grades are added or taken out only under the applicant and the sitting that the clerk's latest APPLICANT and SITTING lines named, and only if both lines were accepted. A line that's too long, or whose first word is no command, counts as a refused SITTING, even if it was meant as an APPLICANT.
 8. No refused line, other than an APPLICANT, loses a grade or a confirmation.
+9. No applicant has two admissions, no sitting is saved under two applicants, and no ADMIT takes a course past its places, even when clerks send at once.
+10. Every admission was approved on that applicant's confirmed grades, and its record never changes until it's withdrawn.
+11. An ADMIT or WITHDRAW that got OK is never lost, even if the server is killed.
+
+In every rule, RECALL counts as an APPLICANT line.
 
 ## Other rules that a clerk would notice
 - A sitting is known by its examination, year and candidate number together. The year only has to be four digits, from 1000 to 9999, so it may be in the future, and results never expire. A sitting with no grades doesn't count.
@@ -19,8 +24,11 @@ None.
 - A subject that the rules don't list is refused. An absent, withheld or awaited result has no grade, so it's left out.
 - Any accepted SITTING or READBACK withdraws a confirmation, even if no grade changes.
 - If several approvals are possible, the one given is by the first route in the file, with the fewest sittings, and then the combination whose latest sitting is oldest. It names a subject's best grade in those sittings, but doesn't look for the best total.
-- Advice mode ends when a check passes, at CONFIRM, or when the confirmation is withdrawn. Another failed check moves it to that course.
+- Advice mode ends when a CHECK passes, at CONFIRM, or when the confirmation is withdrawn. Another failed CHECK moves it to that course.
 - The smallest shortfall is the fewest subjects. How far a grade falls short doesn't count. If several ways of making up a shortfall are equally small, advice shows one of them.
 - A line of nothing but spaces is blank, unless it's over 1,024 bytes. Then it closes the sitting, like any other line that's too long.
-- An applicant's results last no longer than the clerk's connection.
+- Unless they're admitted, an applicant's results last no longer than the clerk's connection.
+- An applicant who is withdrawn and admitted again goes to the end of the course's list.
+- A recalled sitting whose examination is gone from the rules can't be opened, so it can't be dropped, and a new ADMIT saves it again. To leave it out, begin with APPLICANT and type the other sittings.
+- `"places": null` makes the rules file bad, like any other value that isn't a whole number from 0 up.
 - A line that isn't a command, or is over 1,024 bytes, is refused, and the connection stays open. It's closed after 30 minutes of silence, or at once if it begins with an HTTP request.
