@@ -223,7 +223,8 @@ test "a line that's too long closes the sitting, and loses nothing else" with sc
   with_ada(() => {
     accepts(["READBACK", "CONFIRM"])
     expect ask("CHECK MEDICINE").last() is some(last) and last.starts_with("OK NOT-QUALIFIED ")
-    refuses("X".repeat(1025), "TOO-LONG")
+    expect ask("X".repeat(1025))
+      == ["ERR TOO-LONG that line was too long, so any open sitting is now closed"]
 
     advice = ask("RESIT")
     expect advice.count(line => line.starts_with("MISSING ")) == 5

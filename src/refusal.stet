@@ -25,7 +25,7 @@ pub type Refusal =
 pub fn Refusal.message(self) -> Text {
   match self {
     :unknown_command => "UNKNOWN-COMMAND send HELP for a list"
-    :line_too_long => "TOO-LONG that line was too long, and was ignored"
+    :line_too_long => "TOO-LONG that line was too long, so any open sitting is now closed"
     :usage(usage) => "USAGE {usage}"
     :bad_word => "BAD-WORD a name or a number is up to 32 letters, digits, hyphens or slashes"
     :bad_year => "BAD-YEAR a year has four digits"
