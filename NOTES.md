@@ -30,5 +30,5 @@ In every rule, RECALL counts as an APPLICANT line.
 - Unless they're admitted, an applicant's results last no longer than the clerk's connection.
 - An applicant who is withdrawn and admitted again goes to the end of the course's list.
 - A recalled sitting whose examination is gone from the rules can't be opened, so it can't be dropped, and a new ADMIT saves it again. To leave it out, begin with APPLICANT and type the other sittings.
-- `"places": null` makes the rules file bad, like any other value that isn't a whole number from 0 up.
+- A course's `places` has to be written in plain digits, so `null`, `2.0` and `1e2` each make the rules file bad.
 - A line that isn't a command, or is over 1,024 bytes, is refused, and the connection stays open. It's closed after 30 minutes of silence, or at once if it begins with an HTTP request.

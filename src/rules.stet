@@ -5,7 +5,10 @@ import ./refusal { Refusal }
 
 pub data Rules { university: Title, exams: List<Code>, subjects: List<Code>, courses: List<Course> }
 
-pub data Course { code: Code, name: Title, routes: List<Route> }
+// A course with no `places` has no limit.
+pub data Course { code: Code, name: Title, routes: List<Route>, places: Places? = none }
+
+pub type Places = Int where it >= 0
 
 // One way to qualify for a course, such as five credits at one sitting, or six at two.
 pub data Route {

@@ -4,7 +4,7 @@ import json { Json }
 import ./grade { Grade }
 import ./matching
 import ./names { Code, Title }
-import ./rules { Course, Requirement, Route, Rules }
+import ./rules { Course, Places, Requirement, Route, Rules }
 
 type Count = Size where it >= 1
 
@@ -15,7 +15,9 @@ data RulesEntry is Json {
   courses: List<CourseEntry>,
 }
 
-data CourseEntry { code: Code, name: Title, routes: List<RouteEntry> }
+data CourseEntry { code: Code, name: Title, routes: List<RouteEntry>, places: Places? }
+
+CourseEntry is Json { null_is_none = false }
 
 data RouteEntry {
   max_sittings: Count,
@@ -81,6 +83,7 @@ spec fn RulesEntry.choice_places(self, choice: ChoiceEntry) -> [Place] {
 
 spec fn RulesEntry.is_course_of(self, course: Course, entry: CourseEntry) -> Bool {
   course.code == entry.code
+    and course.places == entry.places
     and course.routes.size == entry.routes.size
     and every i, route in course.routes { @is_route_of(route, entry.routes[i]) }
 }
@@ -117,7 +120,7 @@ fn RulesEntry.read_course(self, course: CourseEntry) -> Course {
     routes.push(@read_route(route, "{course.code}, route {index + 1}"))
   }
 
-  Course { code: course.code, name: course.name, routes }
+  Course { code: course.code, name: course.name, routes, places: course.places }
 }
 
 fn RulesEntry.read_route(self, route: RouteEntry, place: Str) -> Route {

@@ -63,3 +63,24 @@ test "a slip in a name or a grade is refused" {
   expect problem(with_routes(`]}, {"code": "X", "name": "Y", "routes": [`))
     == "courses: X is listed twice"
 }
+
+fn with_places(value: Str) -> Text {
+  with_choice(1, `["B"]`).replace(`"routes"`, `"places": ` + value + `, "routes"`)
+}
+
+test "a course's places are a whole number from 0 up, or are left out" {
+  expect parse(with_choice(1, `["B"]`)).courses[0].places is none
+
+  count = each(0, 2, 1 << 60)
+  expect parse(with_places("{count}")).courses[0].places == count
+}
+
+test "any other value for places is refused, with where it is" {
+  value = each("-1", "1.5", "null", `"2"`, "true", "[]")
+  expect problem(with_places(value)).contains("courses[0].places")
+}
+
+test "a null may stand for a route's examinations or a group's subjects" {
+  expect parse(with_choice(1, "null")).courses[0].routes[0].requirements[1].subjects.size == 3
+  expect problem(with_route(`"exam_groups": null, "compulsory": {"A": "C6"}`)) == "none"
+}
