@@ -1,5 +1,9 @@
+import server/store
+
 // The nine-point scale of the school examinations, best first. A1 to C6 are credits.
 pub type Grade = a1 | b2 | b3 | c4 | c5 | c6 | d7 | e8 | f9
+
+pub Grade is store.Row
 
 // How a certificate writes it.
 pub spec fn Grade.spelling(self) -> [u8] {

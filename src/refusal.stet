@@ -1,4 +1,5 @@
 import ./names { Code }
+import ./results { Sitting }
 
 // Why a command was refused.
 pub type Refusal =
@@ -20,6 +21,12 @@ pub type Refusal =
   | not_read_back
   | not_confirmed
   | no_advice
+  | already_admitted(course: Code)
+  | not_qualified(course: Code)
+  | sitting_taken(sitting: Sitting, holder: Code)
+  | course_full(Code)
+  | register_full(limit: Int)
+  | not_admitted(applicant: Code)
 
 // A word for programs, and then an explanation for the clerk.
 pub fn Refusal.message(self) -> Text {
@@ -42,5 +49,12 @@ pub fn Refusal.message(self) -> Text {
     :not_read_back => "NOT-READ-BACK send READBACK first"
     :not_confirmed => "NOT-CONFIRMED the grades have to be read back and confirmed first"
     :no_advice => "NO-ADVICE advice mode opens when a CHECK fails"
+    :already_admitted(course) => "ALREADY-ADMITTED {course} is this applicant's course"
+    :not_qualified(course) => "NOT-QUALIFIED {course} send CHECK to see what's missing"
+    :sitting_taken(sitting, holder) =>
+      "SITTING-TAKEN {sitting} BY {holder} who was admitted with it"
+    :course_full(course) => "FULL {course} has no place left"
+    :register_full(limit) => "REGISTER-FULL the register holds at most {limit} admissions"
+    :not_admitted(applicant) => "NOT-ADMITTED {applicant} has no such admission"
   }
 }

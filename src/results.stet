@@ -1,4 +1,5 @@
 // An applicant's examination results.
+import server/store
 import ./grade { Grade }
 import ./names { Code }
 
@@ -8,12 +9,15 @@ pub type Year = Int where 1000 <= it <= 9999
 pub data Sitting { year: Year, exam: Code, number: Code }
 
 pub Sitting is Ordered
+pub Sitting is store.Row
 
 pub Sitting is Shown {
   fn text(self) -> Text { "{@exam} {@year} {@number}" }
 }
 
 pub data Result { sitting: Sitting, subject: Code, grade: Grade }
+
+pub Result is store.Row
 
 pub Result is Shown {
   fn text(self) -> Text { "{@subject} {@grade} FROM {@sitting}" }

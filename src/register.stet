@@ -1,0 +1,65 @@
+// The register of admissions, and who may be added to it. Nothing here waits.
+import server/store
+import ./admission { Admission, used_grades }
+import ./candidate { Candidate }
+import ./names { Code }
+import ./refusal { Refusal }
+import ./results { Sitting, sittings_of }
+
+const max_admissions = 100_000
+
+// Each admission is under its applicant's number.
+pub type Register {
+  admissions: store.Table<Code, Admission, store.InMemory, Indexes> = store.Table(),
+  next_serial: Int = 0,
+}
+
+pub Register is store.Tables
+
+data Indexes { course: store.Index<Code>, sitting: store.Index<Sitting> }
+
+Indexes is store.Indexes<Code, Admission> {
+  fn add_keys(edit self, _applicant: Code, saved: Admission) {
+    @course.add(saved.course)
+    for sitting in sittings_of(saved.results) { @sitting.add_unique(sitting) }
+  }
+}
+
+pub fn Register.new() -> Register { Register {} }
+
+pub fn Register.admission_of(self, applicant: Code) -> Admission fails Refusal {
+  @admissions.get(applicant) else fail Refusal.not_admitted(applicant)
+}
+
+// The refusals are in the order that README.md gives.
+pub fn Register.admit(edit self, proposed: Candidate) -> Admission fails Refusal {
+  applicant = proposed.entry.applicant
+  course = proposed.course
+  confirmed = proposed.entry.confirmed_results()
+
+  if @admissions.get(applicant) is some(held) { fail Refusal.already_admitted(held.course) }
+  approval = proposed.approval else fail Refusal.not_qualified(course.code)
+  for sitting in sittings_of(confirmed) {
+    if @admissions.find(it => it.sitting, sitting) is some((holder, _)) {
+      fail Refusal.sitting_taken(sitting, holder)
+    }
+  }
+
+  if course.places is some(places)
+      and @admissions.count_by(it => it.course, course.code) >= places {
+    fail Refusal.course_full(course.code)
+  }
+
+  if @admissions.size() >= max_admissions { fail Refusal.register_full(max_admissions) }
+
+  added = Admission {
+    course: course.code,
+    serial: @next_serial,
+    results: confirmed,
+    used: used_grades(approval),
+  }
+
+  @admissions.insert(applicant, added)
+  @next_serial += 1
+  added
+}

@@ -1,0 +1,57 @@
+import ./application { Application }
+import ./grade { Grade }
+import ./model
+import ./rules { Course, Places }
+
+// The course asks for a credit in A, at one sitting.
+fn course(code: Code, places: Places? = none) -> Course {
+  Course { ..model.course_of(1, [(["A"], :c6)]), code, places }
+}
+
+fn waec(year: Int) -> Sitting { Sitting { year, exam: "WAEC", number: "1" } }
+
+// The applicant has the same grade in A, in each of these years.
+fn candidate_for(wanted: Course, applicant: Code, years: [Int], earned: Grade = :c6) -> Candidate {
+  var entry = Application(applicant)
+  for year in years {
+    entry.open(waec(year))
+    _ = entry.add_grades([("A", earned)])
+  }
+
+  _ = entry.read_back()
+  entry.confirm()
+  Candidate(entry, wanted)
+}
+
+test "an admission keeps every grade, and names the ones that were used" {
+  var register = Register()
+  expect register.admission_of("ADA") fails :not_admitted("ADA")
+
+  added = register.admit(candidate_for(course("X"), "ADA", [2025, 2024]))
+  expect register.admission_of("ADA") == added
+  expect added.results == [model.waec(2025, "A", :c6), model.waec(2024, "A", :c6)]
+  expect added.used.map(each => "{each.requirement}: {each.filler}") == ["R: A C6 FROM WAEC 2024 1"]
+}
+
+test "the first refusal that applies is the one given" {
+  var register = Register()
+  full = course("X", places: 1)
+  _ = register.admit(candidate_for(full, "ADA", [2024]))
+
+  expect register.admit(candidate_for(course("Y", 0), "ADA", [2024], :f9)) fails :already_admitted(
+    "X"
+  )
+  expect register.admit(candidate_for(full, "BAYO", [2024], :f9)) fails :not_qualified("X")
+  expect register.admit(candidate_for(full, "BAYO", [2024])) fails :sitting_taken(_, "ADA")
+  expect register.admit(candidate_for(full, "BAYO", [2025])) fails :course_full("X")
+  expect register.admit(candidate_for(course("Y", 0), "BAYO", [2025])) fails :course_full("Y")
+  expect register.admit(candidate_for(course("Y", 1), "BAYO", [2025])) succeeds
+}
+
+test "the taken sitting that's named is the first in the read-back, even if nobody used it" {
+  var register = Register()
+  _ = register.admit(candidate_for(course("X"), "ADA", [2020, 2024]))
+  _ = register.admit(candidate_for(course("X"), "BAYO", [2021, 2023]))
+  expect register.admit(candidate_for(course("X"), "CHIDI", [2024, 2023, 2019])) fails reason
+    and reason == :sitting_taken(waec(2023), "BAYO")
+}
