@@ -1,29 +1,50 @@
-// credit-check --listen HOST:PORT --rules FILE
+// credit-check --listen HOST:PORT --rules FILE [--data FOLDER]
 //
-// Checks an applicant's examination results against a university's courses. README.md has the
-// dialogue, and the format of the rules.
+// Checks an applicant's examination results against a university's courses, and keeps a register of
+// admissions. README.md has the dialogue, and the format of the rules.
 import cli
 import io
 import net
 import tasks
 import server/config
 import server/listener
+import server/saved_state
+import ./registry { Registry, database }
+import ./rules { Rules }
 import ./rules_file
 import ./talk
 
 data Options is cli.Cli {
   listen: net.Address,  // where clerks connect
   rules: cli.File,      // the university's rules, as JSON
+  data: cli.File?,      // the folder that the register of admissions is kept in
 }
 
-// The exit code is 2 for a bad option or bad rules, and 1 for any other failure.
-fn main() {
-  Options { listen: address, rules: file } = cli.read<Options>("credit-check")
+// The exit code is 2 for a bad option or bad rules, and 3 if another server is using the folder.
+pub fn main() {
+  Options { listen: address, rules: file, data: folder } = cli.read<Options>("credit-check")
   rules = rules_file.parse(io.read(file.path())) catch e {
     fail config.exit_error(2, "can't use the rules in {file}: {e}")
   }
 
-  has_listened = listener.serve(
+  has_listened = match folder {
+    some(named) => {
+      opened = database.open_in(named.path()) catch e {
+        fail config.exit_error(e.exit_code(), "can't keep the register in {named}: {e}")
+      }
+
+      with saved_state.Store = take opened, Registry = registry.InFolder {} {
+        database.upkeep().run(() => serve(address, rules))
+      }
+    }
+    none => with Registry = registry.NoFolder {} { serve(address, rules) }
+  }
+
+  if not has_listened { tasks.quit(1) }
+}
+
+fn serve(address: net.Address, rules: Rules) -> Bool {
+  listener.serve(
     address.host,
     address.port,
     talk.options,
@@ -31,5 +52,4 @@ fn main() {
     connection => talk.handle_connection(edit connection, rules),
     talk.send_goodbye,
   )
-  if not has_listened { tasks.quit(1) }
 }

@@ -17,8 +17,12 @@ pub type Command =
   | resit
   | courses
   | rules(course: Code)
+  | register(Request)
   | help
   | quit
+
+// A command that needs the register.
+pub type Request = admit(course: Code) | record(applicant: Code)
 
 // A line that spells no command still has a first word, which shows what it was meant to be.
 pub type Line = command(Command) | invalid(FirstWord, Refusal)
@@ -41,6 +45,8 @@ pub table Verb | usage: Str                                | purpose: Str {
   resit        | "RESIT"                                   | "advice: what to pass at one new sitting"
   courses      | "COURSES"                                 | "list the courses"
   rules        | "RULES course"                            | "show what a course asks for"
+  admit        | "ADMIT course"                            | "admit the applicant, and save their grades"
+  record       | "RECORD applicant"                        | "show the grades that an admission used"
   help         | "HELP"                                    | "list the commands, examinations and subjects"
   quit         | "QUIT"                                    | "close the connection"
 }
@@ -60,6 +66,8 @@ spec fn spells(words: [[u8]], command: Command) -> Bool {
     :resit => words == ["RESIT"]
     :courses => words == ["COURSES"]
     :rules(course) => words == ["RULES", course]
+    :register(:admit(course)) => words == ["ADMIT", course]
+    :register(:record(applicant)) => words == ["RECORD", applicant]
     :help => words == ["HELP"]
     :quit => words == ["QUIT"]
   }
@@ -131,6 +139,8 @@ fn parse(line: [u8]) -> Command fails Refusal {
     ["RESIT"] => :resit
     ["COURSES"] => :courses
     ["RULES", course] => :rules(parse_code(course))
+    ["ADMIT", course] => :register(:admit(parse_code(course)))
+    ["RECORD", applicant] => :register(:record(parse_code(applicant)))
     ["HELP"] => :help
     ["QUIT"] => :quit
     [first, ..] if Verb.from_name(first.lower_ascii()) is some(verb) =>

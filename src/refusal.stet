@@ -21,6 +21,8 @@ pub type Refusal =
   | not_read_back
   | not_confirmed
   | no_advice
+  | no_register
+  | not_saved
   | already_admitted(course: Code)
   | not_qualified(course: Code)
   | sitting_taken(sitting: Sitting, holder: Code)
@@ -49,6 +51,8 @@ pub fn Refusal.message(self) -> Text {
     :not_read_back => "NOT-READ-BACK send READBACK first"
     :not_confirmed => "NOT-CONFIRMED the grades have to be read back and confirmed first"
     :no_advice => "NO-ADVICE advice mode opens when a CHECK fails"
+    :no_register => "NO-REGISTER the server was started without --data"
+    :not_saved => "NOT-SAVED that may not have been saved, so look with RECORD"
     :already_admitted(course) => "ALREADY-ADMITTED {course} is this applicant's course"
     :not_qualified(course) => "NOT-QUALIFIED {course} send CHECK to see what's missing"
     :sitting_taken(sitting, holder) =>

@@ -1,4 +1,5 @@
 // The register of admissions, and who may be added to it. Nothing here waits.
+import server/saved_state
 import server/store
 import ./admission { Admission, used_grades }
 import ./candidate { Candidate }
@@ -15,6 +16,16 @@ pub type Register {
 }
 
 pub Register is store.Tables
+
+pub Register is saved_state.Stored {
+  fn rules(before: Register, after: Register, edit tx: saved_state.Tx) {
+    is_fixed = after.admissions.all_changes(before.admissions, (_, was, now) => {
+      was is none or now is none
+    })
+
+    tx.guard_rule("an admission never changes until it's withdrawn", is_fixed)
+  }
+}
 
 data Indexes { course: store.Index<Code>, sitting: store.Index<Sitting> }
 

@@ -1,5 +1,6 @@
 // Puts answers into words. A reply is any number of detail lines, and then one line that begins
 // with OK or ERR.
+import ./admission { Admission }
 import ./advice { NearMiss }
 import ./eligibility { Approval }
 import ./names { Code }
@@ -72,6 +73,12 @@ pub fn qualified(applicant: Code, course: Course, approval: Approval) -> Text {
   }
 
   ok("QUALIFIED {applicant} {course.code}", details)
+}
+
+// `heading` is ADMITTED or RECORD, which show the same lines.
+pub fn admission(heading: Str, applicant: Code, saved: Admission) -> Text {
+  details = saved.used.map(each => "USED {each.requirement}: {each.filler}")
+  ok("{heading} {applicant} {saved.course}", details)
 }
 
 pub fn not_qualified(

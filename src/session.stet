@@ -1,4 +1,4 @@
-// One clerk's dialogue. Sessions share only the rules, which never change, and nothing here waits.
+// One clerk's dialogue. Nothing here waits, or uses the register: see registrar.stet for that.
 import ./advice
 import ./answers { is_answer, is_verdict }
 import ./application { Application }
@@ -9,7 +9,7 @@ import ./replies
 import ./rules { Course, Rules }
 import ./shortfall
 
-pub type Session { current: Application? = none }
+pub type Session { pub readonly current: Application? = none }
 
 pub fn Session.new() -> Session { Session {} }
 
@@ -26,7 +26,7 @@ pub fn Session.reply_to(edit self, rules: Rules, line: Line) -> Text {
 
 // A clerk may not see the refusal, and go on to type grades for the applicant or the sitting that
 // the line was meant to begin. Those mustn't go to the last one.
-fn Session.refuse(edit self, line: Line, reason: Refusal) -> Text {
+pub fn Session.refuse(edit self, line: Line, reason: Refusal) -> Text {
   match line {
     :command(:applicant(_)) | :invalid(:verb(:applicant), _) => @current = none
     :command(:sitting(_)) | :invalid(:verb(:sitting) | :unknown, _) => {
@@ -119,7 +119,9 @@ spec fn is_carried_out(
     return after is some(new) and new.applicant == number and new.is_blank()
   }
 
-  was = before else return after is none and command is :courses | :rules(_) | :help | :quit
+  was = before
+    else return after is none
+      and command is :courses | :rules(_) | :register(:record(_)) | :help | :quit
   now = after else return false
   match command {
     :sitting(sitting) => now.has_opened(was, sitting)
@@ -193,6 +195,7 @@ fn Session.run(edit self, rules: Rules, command: Command) -> Text fails Refusal 
     :resit => advise_resit(@entry(), rules)
     :courses => replies.courses(rules)
     :rules(code) => replies.course_rules(rules.course(code))
+    :register(_) => fail Refusal.no_register  // If there is one, the registrar gets these.
     :help => replies.help(rules)
     :quit => replies.ok("BYE")
   }

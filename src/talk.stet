@@ -3,6 +3,9 @@ import cores
 import net
 import server/listener
 import ./protocol { Line }
+import ./refusal { Refusal }
+import ./registrar
+import ./registry { Registry }
 import ./replies
 import ./rules { Rules }
 import ./session { Session }
@@ -62,8 +65,8 @@ pub fn handle_connection(edit connection: listener.Connection, rules: Rules) {
       protocol.too_long
     }
 
-    // A bad line leaves the connection open, or a typing slip would lose the clerk's work. That
-    // gives another protocol's client nothing, since no command reaches beyond its own connection.
+    // A bad line leaves the connection open, or a typing slip would lose the clerk's work. The
+    // listener closes one that begins as HTTP, so a web page can't have a browser send commands.
     connection.send(answer(edit dialogue, rules, line))
     if line is :command(:quit) { return }
   }
@@ -75,6 +78,12 @@ fn answer(edit dialogue: Session, rules: Rules, line: Line) -> Text {
   claim if succeeds { dialogue.has_answered(old dialogue, rules, line, result) }
   claim if succeeds { dialogue.is_at_named_applicant(old dialogue, line, result) }
   claim if succeeds { dialogue.is_at_named_sitting(old dialogue, line, result) }
+
+  if line is :command(:register(request)) and Registry.saved() is some(register) {
+    return registrar.run(dialogue, rules, register.value, request) catch Refusal(reason) {
+      dialogue.refuse(line, reason)
+    }
+  }
 
   if line is not :command(:check(_) | :nearest | :resit) { return dialogue.reply_to(rules, line) }
 

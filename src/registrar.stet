@@ -1,0 +1,33 @@
+// Carries out the commands that use the register. Unlike a session's own, these may wait.
+import cores
+import server/listener
+import ./candidate { Candidate }
+import ./names { Code }
+import ./protocol { Request }
+import ./refusal { Refusal }
+import ./register { Register }
+import ./registry { Registry }
+import ./replies
+import ./rules { Rules }
+import ./session { Session }
+
+// `register` is only for reading. A change is checked against the register as it is by then.
+pub fn run(dialogue: Session, rules: Rules, register: Register, request: Request) -> Text {
+  match request {
+    :admit(code) => admit(dialogue, rules, code)
+    :record(applicant) => replies.admission("RECORD", applicant, register.admission_of(applicant))
+  }
+}
+
+fn admit(dialogue: Session, rules: Rules, code: Code) -> Text {
+  entry = dialogue.current else fail Refusal.no_applicant
+  course = rules.course(code)
+
+  // Only a shutdown cancels the search.
+  proposed = cores.compute(() => Candidate(entry, course)) else fail listener.EndReason.draining
+  match Registry.admit(proposed) {
+    :admitted(added) => replies.admission("ADMITTED", entry.applicant, added)
+    :refused(reason) => fail reason
+    :timed_out | :canceled | :malformed => fail Refusal.not_saved
+  }
+}

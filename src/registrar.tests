@@ -1,0 +1,125 @@
+// These tests run the real main, with a register on a simulated disk.
+import server/scenarios { checkpoint, kill, start, write_bytes }
+import ./main
+
+with scenarios
+
+const sample_rules: Str = embed "../rules.json"
+const without_data: List<Text> = ["--listen", "127.0.0.1:8090", "--rules", "rules.json"]
+const with_data: List<Text> = without_data + ["--data", "office/register"]
+
+fn with_places(rules_text: Str, course: Str, places: Int) -> Text {
+  rules_text.replace("\"code\": \"{course}\",", "\"code\": \"{course}\", \"places\": {places},")
+}
+
+// Microbiology has two places.
+fn with_server(scenario: fn()) {
+  file = with_places(sample_rules, "MICROBIOLOGY", 2)
+  scenarios.run(main.main, autostart: false, files: [("rules.json", file)], () => {
+    start(with_data)
+    scenario()
+  })
+}
+
+// A connection, which is opened when it's first used.
+data Clerk { name: Text }
+
+// The reply's lines, without any greeting.
+fn Clerk.ask(self, line: Str) -> List<Text> {
+  received = write_bytes(@name, "{line}\n", 5s).bytes().utf8_lossy()
+  received.lines().filter(each => not each.starts_with("OK READY ")).map(each => copy each)
+}
+
+fn Clerk.accepts(self, lines: [Str]) {
+  for line in lines {
+    expect @ask(line).last() is some(last) and last.starts_with("OK ")
+  }
+}
+
+fn Clerk.refuses(self, line: Str, words: Str) {
+  expect @ask(line) is [reply] and reply.starts_with("ERR {words} ")
+}
+
+fn Clerk.confirm(self) { @accepts(["READBACK", "CONFIRM"]) }
+
+fn Clerk.enter(self, applicant: Str, number: Int) {
+  @accepts(["APPLICANT {applicant}", "SITTING WAEC 2024 {number}"])
+  @accepts(["GRADE ENGLISH C6 MATHS C6 PHYSICS C6 CHEMISTRY C6 BIOLOGY C6"])
+}
+
+fn Clerk.enter_ada(self) {
+  @accepts(["APPLICANT ADA", "SITTING WAEC 2024 111"])
+  @accepts(["GRADE ENGLISH C5 MATHS B3 CHEMISTRY C4 BIOLOGY B2 CIVIC D7"])
+  @accepts(["SITTING NECO 2025 222", "GRADE PHYSICS C6"])
+}
+
+const adas_used: List<Text> = [
+  "USED ENGLISH: ENGLISH C5 FROM WAEC 2024 111",
+  "USED MATHS: MATHS B3 FROM WAEC 2024 111",
+  "USED PHYSICS: PHYSICS C6 FROM NECO 2025 222",
+  "USED CHEMISTRY: CHEMISTRY C4 FROM WAEC 2024 111",
+  "USED BIOLOGY: BIOLOGY B2 FROM WAEC 2024 111",
+]
+
+const adas_record: List<Text> = adas_used + ["OK RECORD ADA MICROBIOLOGY"]
+
+fn admit_ada() {
+  clerk = Clerk { name: "ada's" }
+  clerk.enter_ada()
+  clerk.refuses("ADMIT MICROBIOLOGY", "NOT-CONFIRMED")
+  clerk.confirm()
+  clerk.refuses("ADMIT MEDICINE", "NOT-QUALIFIED MEDICINE")
+  clerk.refuses("NEAREST", "NO-ADVICE")
+  expect clerk.ask("ADMIT MICROBIOLOGY") == adas_used + ["OK ADMITTED ADA MICROBIOLOGY"]
+  clerk.refuses("ADMIT MEDICINE", "ALREADY-ADMITTED MICROBIOLOGY")
+}
+
+test "an admission outlasts its connection, and a kill" {
+  with_server(() => {
+    admit_ada()
+    kill()
+    start([])
+
+    clerk = Clerk { name: "a" }
+    expect clerk.ask("RECORD ada") == adas_record
+    clerk.refuses("RECORD BAYO", "NOT-ADMITTED BAYO")
+  })
+}
+
+test "ADMIT gets CHECK's refusals first, and in the same order" {
+  with_server(() => {
+    admit_ada()
+    verb = each("CHECK", "ADMIT")
+    clerk = Clerk { name: "a" }
+    clerk.refuses("{verb} NURSING", "NO-APPLICANT")
+    clerk.enter_ada()
+    clerk.refuses("{verb} NURSING", "UNKNOWN-COURSE")
+    clerk.refuses("{verb} LAW", "NOT-CONFIRMED")
+  })
+}
+
+test "without --data, there's no register" {
+  with_server(() => {
+    start(without_data)
+    clerk = Clerk { name: "a" }
+    clerk.refuses("ADMIT NURSING", "NO-REGISTER")
+    clerk.enter("BAYO", 333)
+    clerk.confirm()
+    clerk.refuses("ADMIT", "USAGE")
+    clerk.refuses("ADMIT MEDICINE", "NO-REGISTER")
+    clerk.refuses("RECORD ADA", "NO-REGISTER")
+    expect clerk.ask("CHECK MEDICINE").last() == "OK QUALIFIED BAYO MEDICINE"
+  })
+}
+
+test "the server says why it won't start, if its folder is in use or is a file" {
+  with_server(() => {
+    (folder, exit_code, reason) = each(
+      ("office/register", 3, "another process is using"),
+      ("rules.json", 1, "it isn't a folder"),
+    )
+    second = scenarios.run_command("--listen 127.0.0.1:8091 --rules rules.json --data {folder}")
+    expect second.exit_code == exit_code and second.stdout == ""
+    expect second.stderr.contains("can't keep the register in {folder}: {reason}")
+  })
+}

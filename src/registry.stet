@@ -1,0 +1,40 @@
+// Keeps the one register that all clerks share, in the folder that --data names.
+import server/rules
+import server/saved_state
+import ./admission { Admission }
+import ./candidate { Candidate }
+import ./refusal { Refusal }
+import ./register { Register }
+
+pub const database = saved_state.Database<Register>.new()
+
+pub port Registry {
+  // The register as it is on the disk, or none if the server keeps none.
+  saved() readonly -> Frozen<Register>?
+
+  // Each of these checks and saves as one step, so no other clerk can come between.
+  admit(proposed: Candidate) within forever -> admitted(Admission) | refused(Refusal)
+}
+
+// It has to be provided inside the open `database`.
+pub data InFolder {}
+
+pub InFolder is Registry {
+  fn saved(self) -> Frozen<Register>? { database.state() }
+
+  fn admit(self, proposed: Candidate) -> Registry.admit {
+    added = database.change(rules.no_caller(), (register, _) => register.admit(proposed)) catch e {
+      return :refused(if e is Refusal(reason) { reason } else { :not_saved })
+    }
+
+    :admitted(added)
+  }
+}
+
+pub data NoFolder {}
+
+pub NoFolder is Registry {
+  fn saved(self) -> Frozen<Register>? { none }
+
+  fn admit(self, _proposed: Candidate) -> Registry.admit { :refused(:no_register) }
+}
