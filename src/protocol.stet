@@ -22,7 +22,11 @@ pub type Command =
   | quit
 
 // A command that needs the register.
-pub type Request = admit(course: Code) | record(applicant: Code)
+pub type Request =
+  | admit(course: Code)
+  | record(applicant: Code)
+  | list(course: Code)
+  | withdraw(applicant: Code, course: Code)
 
 // A line that spells no command still has a first word, which shows what it was meant to be.
 pub type Line = command(Command) | invalid(FirstWord, Refusal)
@@ -47,6 +51,8 @@ pub table Verb | usage: Str                                | purpose: Str {
   rules        | "RULES course"                            | "show what a course asks for"
   admit        | "ADMIT course"                            | "admit the applicant, and save their grades"
   record       | "RECORD applicant"                        | "show the grades that an admission used"
+  register     | "REGISTER course"                         | "list a course's admissions"
+  withdraw     | "WITHDRAW applicant course"               | "remove an admission, and its grades"
   help         | "HELP"                                    | "list the commands, examinations and subjects"
   quit         | "QUIT"                                    | "close the connection"
 }
@@ -68,6 +74,8 @@ spec fn spells(words: [[u8]], command: Command) -> Bool {
     :rules(course) => words == ["RULES", course]
     :register(:admit(course)) => words == ["ADMIT", course]
     :register(:record(applicant)) => words == ["RECORD", applicant]
+    :register(:list(course)) => words == ["REGISTER", course]
+    :register(:withdraw(applicant, course)) => words == ["WITHDRAW", applicant, course]
     :help => words == ["HELP"]
     :quit => words == ["QUIT"]
   }
@@ -141,6 +149,9 @@ fn parse(line: [u8]) -> Command fails Refusal {
     ["RULES", course] => :rules(parse_code(course))
     ["ADMIT", course] => :register(:admit(parse_code(course)))
     ["RECORD", applicant] => :register(:record(parse_code(applicant)))
+    ["REGISTER", course] => :register(:list(parse_code(course)))
+    ["WITHDRAW", applicant, course] =>
+      :register(:withdraw(parse_code(applicant), parse_code(course)))
     ["HELP"] => :help
     ["QUIT"] => :quit
     [first, ..] if Verb.from_name(first.lower_ascii()) is some(verb) =>

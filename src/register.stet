@@ -1,4 +1,4 @@
-// The register of admissions, and who may be added to it. Nothing here waits.
+// The register of admissions, and how it may change. Nothing here waits.
 import server/saved_state
 import server/store
 import ./admission { Admission, used_grades }
@@ -27,11 +27,16 @@ pub Register is saved_state.Stored {
   }
 }
 
-data Indexes { course: store.Index<Code>, sitting: store.Index<Sitting> }
+data Indexes {
+  course: store.Index<Code>,
+  seniority: store.Index<(Code, Int)>,
+  sitting: store.Index<Sitting>,
+}
 
 Indexes is store.Indexes<Code, Admission> {
   fn add_keys(edit self, _applicant: Code, saved: Admission) {
     @course.add(saved.course)
+    @seniority.add((saved.course, saved.serial))
     for sitting in sittings_of(saved.results) { @sitting.add_unique(sitting) }
   }
 }
@@ -40,6 +45,11 @@ pub fn Register.new() -> Register { Register {} }
 
 pub fn Register.admission_of(self, applicant: Code) -> Admission fails Refusal {
   @admissions.get(applicant) else fail Refusal.not_admitted(applicant)
+}
+
+// The applicants who have a place on the course, oldest admission first.
+pub fn Register.admitted_to(self, course: Code) -> List<Code> {
+  @admissions.all_by(it => it.seniority).under(course).keys()
 }
 
 // The refusals are in the order that README.md gives.
@@ -73,4 +83,9 @@ pub fn Register.admit(edit self, proposed: Candidate) -> Admission fails Refusal
   @admissions.insert(applicant, added)
   @next_serial += 1
   added
+}
+
+pub fn Register.withdraw(edit self, applicant: Code, course: Code) fails Refusal {
+  if @admission_of(applicant).course != course { fail Refusal.not_admitted(applicant) }
+  @admissions.remove(applicant)
 }

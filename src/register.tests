@@ -55,3 +55,31 @@ test "the taken sitting that's named is the first in the read-back, even if nobo
   expect register.admit(candidate_for(course("X"), "CHIDI", [2024, 2023, 2019])) fails reason
     and reason == :sitting_taken(waec(2023), "BAYO")
 }
+
+test "a withdrawal frees the place and the sittings, if it names the right course" {
+  var register = Register()
+  _ = register.admit(candidate_for(course("X", 1), "ADA", [2024, 2025]))
+  expect register.withdraw("ADA", "Y") fails :not_admitted("ADA")
+  expect register.withdraw("BAYO", "X") fails :not_admitted("BAYO")
+  expect register.admitted_to("X") == ["ADA"]
+
+  register.withdraw("ADA", "X")
+  expect register.admission_of("ADA") fails :not_admitted("ADA")
+  expect register.admit(candidate_for(course("X", 1), "BAYO", [2024, 2025])) succeeds
+}
+
+test "a course lists only its own admissions, oldest first" {
+  var register = Register()
+  applicants = List.filled_by(12, i => "P{20 - i}")
+  for i, applicant in applicants {
+    _ = register.admit(candidate_for(course("X"), applicant, [2000 + i]))
+    _ = register.admit(candidate_for(course("X-RAY"), "Q{i}", [3000 + i]))
+  }
+
+  expect register.admitted_to("X") == applicants
+  expect register.admitted_to("Y").is_empty()
+
+  register.withdraw("P20", "X")
+  _ = register.admit(candidate_for(course("X"), "P20", [2000]))
+  expect register.admitted_to("X") == applicants[1..] + applicants[..1]
+}

@@ -16,6 +16,8 @@ pub fn run(dialogue: Session, rules: Rules, register: Register, request: Request
   match request {
     :admit(code) => admit(dialogue, rules, code)
     :record(applicant) => replies.admission("RECORD", applicant, register.admission_of(applicant))
+    :list(code) => list(rules, register, code)
+    :withdraw(applicant, code) => withdraw(applicant, code)
   }
 }
 
@@ -27,6 +29,22 @@ fn admit(dialogue: Session, rules: Rules, code: Code) -> Text {
   proposed = cores.compute(() => Candidate(entry, course)) else fail listener.EndReason.draining
   match Registry.admit(proposed) {
     :admitted(added) => replies.admission("ADMITTED", entry.applicant, added)
+    :refused(reason) => fail reason
+    :timed_out | :canceled | :malformed => fail Refusal.not_saved
+  }
+}
+
+// A course that's gone from the rules is still listed, for as long as it has admissions.
+fn list(rules: Rules, register: Register, code: Code) -> Text fails Refusal {
+  admitted = register.admitted_to(code)
+  course = rules.courses.first_where(course => course.code == code)
+  if course is none and admitted.is_empty() { fail Refusal.unknown_course }
+  replies.register(code, admitted, course?.places)
+}
+
+fn withdraw(applicant: Code, code: Code) -> Text fails Refusal {
+  match Registry.withdraw(applicant, code) {
+    :withdrawn => replies.ok("WITHDRAWN {applicant} {code}")
     :refused(reason) => fail reason
     :timed_out | :canceled | :malformed => fail Refusal.not_saved
   }

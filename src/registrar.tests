@@ -74,15 +74,52 @@ fn admit_ada() {
   clerk.refuses("ADMIT MEDICINE", "ALREADY-ADMITTED MICROBIOLOGY")
 }
 
-test "an admission outlasts its connection, and a kill" {
+fn admit_bayo_without_adas_sitting() {
+  clerk = Clerk { name: "bayo's" }
+  clerk.enter("BAYO", 333)
+  clerk.accepts(["sitting neco 2025 222", "GRADE CIVIC F9"])
+  clerk.confirm()
+  expect clerk.ask("CHECK MEDICINE").last() == "OK QUALIFIED BAYO MEDICINE"
+  clerk.refuses("ADMIT MEDICINE", "SITTING-TAKEN NECO 2025 222 BY ADA")
+  clerk.accepts(["DROP"])
+  clerk.confirm()
+  expect clerk.ask("ADMIT MICROBIOLOGY").last() == "OK ADMITTED BAYO MICROBIOLOGY"
+  expect clerk.ask("REGISTER MICROBIOLOGY")
+    == ["ADMITTED ADA", "ADMITTED BAYO", "OK REGISTER MICROBIOLOGY 2 OF 2"]
+  expect clerk.ask("REGISTER LAW") == ["OK REGISTER LAW 0"]
+}
+
+fn give_bayos_place_to_abu() {
+  clerk = Clerk { name: "bayo's" }
+  clerk.enter("ABU", 333)
+  clerk.confirm()
+  clerk.refuses("ADMIT MICROBIOLOGY", "SITTING-TAKEN WAEC 2024 333 BY BAYO")
+  clerk.refuses("WITHDRAW BAYO MEDICINE", "NOT-ADMITTED BAYO")
+  expect clerk.ask("WITHDRAW BAYO MICROBIOLOGY") == ["OK WITHDRAWN BAYO MICROBIOLOGY"]
+  expect clerk.ask("ADMIT MICROBIOLOGY").last() == "OK ADMITTED ABU MICROBIOLOGY"
+
+  clerk.enter("CHIDI", 444)
+  clerk.confirm()
+  clerk.refuses("ADMIT MICROBIOLOGY", "FULL MICROBIOLOGY")
+  expect clerk.ask("CHECK LAW").has("ALTERNATIVE MICROBIOLOGY")
+}
+
+fn restart_after_a_kill() {
+  kill()
+  start([])
+  clerk = Clerk { name: "restarted" }
+  expect clerk.ask("RECORD ada") == adas_record
+  clerk.refuses("RECORD BAYO", "NOT-ADMITTED BAYO")
+  expect clerk.ask("REGISTER MICROBIOLOGY")
+    == ["ADMITTED ADA", "ADMITTED ABU", "OK REGISTER MICROBIOLOGY 2 OF 2"]
+}
+
+test "clerks share one register, which outlasts a kill" {
   with_server(() => {
     admit_ada()
-    kill()
-    start([])
-
-    clerk = Clerk { name: "a" }
-    expect clerk.ask("RECORD ada") == adas_record
-    clerk.refuses("RECORD BAYO", "NOT-ADMITTED BAYO")
+    admit_bayo_without_adas_sitting()
+    give_bayos_place_to_abu()
+    restart_after_a_kill()
   })
 }
 
@@ -107,7 +144,7 @@ test "without --data, there's no register" {
     clerk.confirm()
     clerk.refuses("ADMIT", "USAGE")
     clerk.refuses("ADMIT MEDICINE", "NO-REGISTER")
-    clerk.refuses("RECORD ADA", "NO-REGISTER")
+    clerk.refuses(each("RECORD ADA", "REGISTER NURSING", "WITHDRAW ADA LAW"), "NO-REGISTER")
     expect clerk.ask("CHECK MEDICINE").last() == "OK QUALIFIED BAYO MEDICINE"
   })
 }

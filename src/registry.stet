@@ -3,6 +3,7 @@ import server/rules
 import server/saved_state
 import ./admission { Admission }
 import ./candidate { Candidate }
+import ./names { Code }
 import ./refusal { Refusal }
 import ./register { Register }
 
@@ -14,6 +15,7 @@ pub port Registry {
 
   // Each of these checks and saves as one step, so no other clerk can come between.
   admit(proposed: Candidate) within forever -> admitted(Admission) | refused(Refusal)
+  withdraw(applicant: Code, course: Code) within forever -> withdrawn | refused(Refusal)
 }
 
 // It has to be provided inside the open `database`.
@@ -29,6 +31,17 @@ pub InFolder is Registry {
 
     :admitted(added)
   }
+
+  fn withdraw(self, applicant: Code, course: Code) -> Registry.withdraw {
+    database.change(
+      rules.no_caller(),
+      (register, _) => register.withdraw(applicant, course),
+    ) catch e {
+      return :refused(if e is Refusal(reason) { reason } else { :not_saved })
+    }
+
+    :withdrawn
+  }
 }
 
 pub data NoFolder {}
@@ -37,4 +50,6 @@ pub NoFolder is Registry {
   fn saved(self) -> Frozen<Register>? { none }
 
   fn admit(self, _proposed: Candidate) -> Registry.admit { :refused(:no_register) }
+
+  fn withdraw(self, _applicant: Code, _course: Code) -> Registry.withdraw { :refused(:no_register) }
 }

@@ -7,7 +7,7 @@ import ./names { Code }
 import ./protocol { Verb }
 import ./refusal { Refusal }
 import ./results { Result, sittings_of }
-import ./rules { Course, Requirement, Rules }
+import ./rules { Course, Places, Requirement, Rules }
 import ./shortfall { Resit, Shortfall }
 import ./wording
 
@@ -79,6 +79,11 @@ pub fn qualified(applicant: Code, course: Course, approval: Approval) -> Text {
 pub fn admission(heading: Str, applicant: Code, saved: Admission) -> Text {
   details = saved.used.map(each => "USED {each.requirement}: {each.filler}")
   ok("{heading} {applicant} {saved.course}", details)
+}
+
+pub fn register(course: Code, admitted: [Code], places: Places?) -> Text {
+  limit = if places is some(count) { " OF {count}" } else { "" }
+  ok("REGISTER {course} {admitted.size}{limit}", admitted.map(applicant => "ADMITTED {applicant}"))
 }
 
 pub fn not_qualified(

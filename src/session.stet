@@ -121,7 +121,11 @@ spec fn is_carried_out(
 
   was = before
     else return after is none
-      and command is :courses | :rules(_) | :register(:record(_)) | :help | :quit
+      and command is :courses
+        | :rules(_)
+        | :register(:record(_) | :list(_) | :withdraw(_, _))
+        | :help
+        | :quit
   now = after else return false
   match command {
     :sitting(sitting) => now.has_opened(was, sitting)
