@@ -105,6 +105,13 @@ pub fn Application.new(applicant: Code) -> Application {
   Application { applicant }
 }
 
+// Saved grades have to be read back and confirmed again, like any that were typed.
+pub fn Application.recall(applicant: Code, saved: [Result]) -> Application {
+  require Set.of(saved.map(each => (each.sitting, each.subject))).size == saved.size
+
+  Application { applicant, results: copy saved }
+}
+
 // Begins a sitting, or returns to one that was entered earlier.
 pub fn Application.open(edit self, sitting: Sitting) fails Refusal {
   claim if succeeds { @has_opened(old self, sitting) }

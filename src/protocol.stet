@@ -27,6 +27,7 @@ pub type Request =
   | record(applicant: Code)
   | list(course: Code)
   | withdraw(applicant: Code, course: Code)
+  | recall(applicant: Code)
 
 // A line that spells no command still has a first word, which shows what it was meant to be.
 pub type Line = command(Command) | invalid(FirstWord, Refusal)
@@ -53,6 +54,7 @@ pub table Verb | usage: Str                                | purpose: Str {
   record       | "RECORD applicant"                        | "show the grades that an admission used"
   register     | "REGISTER course"                         | "list a course's admissions"
   withdraw     | "WITHDRAW applicant course"               | "remove an admission, and its grades"
+  recall       | "RECALL applicant"                        | "begin an applicant with their saved grades"
   help         | "HELP"                                    | "list the commands, examinations and subjects"
   quit         | "QUIT"                                    | "close the connection"
 }
@@ -76,6 +78,7 @@ spec fn spells(words: [[u8]], command: Command) -> Bool {
     :register(:record(applicant)) => words == ["RECORD", applicant]
     :register(:list(course)) => words == ["REGISTER", course]
     :register(:withdraw(applicant, course)) => words == ["WITHDRAW", applicant, course]
+    :register(:recall(applicant)) => words == ["RECALL", applicant]
     :help => words == ["HELP"]
     :quit => words == ["QUIT"]
   }
@@ -152,6 +155,7 @@ fn parse(line: [u8]) -> Command fails Refusal {
     ["REGISTER", course] => :register(:list(parse_code(course)))
     ["WITHDRAW", applicant, course] =>
       :register(:withdraw(parse_code(applicant), parse_code(course)))
+    ["RECALL", applicant] => :register(:recall(parse_code(applicant)))
     ["HELP"] => :help
     ["QUIT"] => :quit
     [first, ..] if Verb.from_name(first.lower_ascii()) is some(verb) =>

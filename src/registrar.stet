@@ -12,12 +12,17 @@ import ./rules { Rules }
 import ./session { Session }
 
 // `register` is only for reading. A change is checked against the register as it is by then.
-pub fn run(dialogue: Session, rules: Rules, register: Register, request: Request) -> Text {
+pub fn run(edit dialogue: Session, rules: Rules, register: Register, request: Request) -> Text {
   match request {
     :admit(code) => admit(dialogue, rules, code)
     :record(applicant) => replies.admission("RECORD", applicant, register.admission_of(applicant))
     :list(code) => list(rules, register, code)
     :withdraw(applicant, code) => withdraw(applicant, code)
+    :recall(applicant) => {
+      saved = register.admission_of(applicant)
+      dialogue.recall(applicant, saved.results)
+      replies.ok("RECALLED {applicant} {saved.course}")
+    }
   }
 }
 

@@ -114,12 +114,38 @@ fn restart_after_a_kill() {
     == ["ADMITTED ADA", "ADMITTED ABU", "OK REGISTER MICROBIOLOGY 2 OF 2"]
 }
 
+const adas_read_back: List<Text> = [
+  "SITTING WAEC 2024 111",
+  "GRADE ENGLISH C5",
+  "GRADE MATHS B3",
+  "GRADE CHEMISTRY C4",
+  "GRADE BIOLOGY B2",
+  "GRADE CIVIC D7",
+  "SITTING NECO 2025 222",
+  "GRADE PHYSICS C6",
+  "OK READBACK ADA send CONFIRM if this is right",
+]
+
+fn recall_ada() {
+  clerk = Clerk { name: "restarted" }
+  expect clerk.ask("RECALL ADA") == ["OK RECALLED ADA MICROBIOLOGY"]
+  clerk.refuses("CHECK AGRICULTURE", "NOT-CONFIRMED")
+  clerk.refuses("CONFIRM", "NOT-READ-BACK")
+  clerk.refuses("GRADE FRENCH A1", "NO-SITTING")
+  expect clerk.ask("READBACK") == adas_read_back
+  clerk.accepts(["SITTING NECO 2025 222", "DROP"])
+  expect clerk.ask("RECORD ADA") == adas_record
+  clerk.refuses("RECALL BAYO", "NOT-ADMITTED BAYO")
+  clerk.refuses("READBACK", "NO-APPLICANT")
+}
+
 test "clerks share one register, which outlasts a kill" {
   with_server(() => {
     admit_ada()
     admit_bayo_without_adas_sitting()
     give_bayos_place_to_abu()
     restart_after_a_kill()
+    recall_ada()
   })
 }
 
@@ -132,6 +158,41 @@ test "ADMIT gets CHECK's refusals first, and in the same order" {
     clerk.enter_ada()
     clerk.refuses("{verb} NURSING", "UNKNOWN-COURSE")
     clerk.refuses("{verb} LAW", "NOT-CONFIRMED")
+  })
+}
+
+test "a RECALL that's refused for any reason forgets the last applicant" {
+  with_server(() => {
+    (arguments, line, word) = each(
+      (with_data, "RECALL ADA", "NOT-ADMITTED ADA"),
+      (with_data, "recall", "USAGE"),
+      (with_data, "RECALL A.B", "BAD-WORD"),
+      (without_data, "RECALL ADA", "NO-REGISTER"),
+    )
+
+    start(arguments)
+    clerk = Clerk { name: "a" }
+    clerk.enter("BAYO", 333)
+    clerk.refuses(line, word)
+    clerk.refuses("SITTING NECO 2025 222", "NO-APPLICANT")
+  })
+}
+
+test "the other four commands leave a clerk's work alone, whether or not they're refused" {
+  with_server(() => {
+    clerk = Clerk { name: "a" }
+    clerk.enter("BAYO", 333)
+    clerk.confirm()
+    clerk.accepts(["CHECK LAW"])
+    clerk.refuses("ADMIT ECONOMICS", "NOT-QUALIFIED ECONOMICS")
+    clerk.accepts(["ADMIT MEDICINE", "RECORD BAYO", "REGISTER LAW", "WITHDRAW BAYO MEDICINE"])
+    clerk.refuses("RECORD BAYO", "NOT-ADMITTED BAYO")
+    clerk.refuses("REGISTER NURSING", "UNKNOWN-COURSE")
+    clerk.refuses("WITHDRAW BAYO NURSING", "NOT-ADMITTED BAYO")
+    clerk.refuses(each("ADMIT", "RECORD", "REGISTER", "WITHDRAW BAYO"), "USAGE")
+
+    expect clerk.ask("RESIT").last() is some(last) and last.starts_with("OK RESIT LAW ")
+    expect clerk.ask("GRADE CIVIC A1") == ["OK ADDED 1 TO WAEC 2024 333"]
   })
 }
 

@@ -3,9 +3,11 @@ import ./advice
 import ./answers { is_answer, is_verdict }
 import ./application { Application }
 import ./eligibility
+import ./names { Code }
 import ./protocol { Command, Line }
 import ./refusal { Refusal }
 import ./replies
+import ./results { Result }
 import ./rules { Course, Rules }
 import ./shortfall
 
@@ -24,11 +26,16 @@ pub fn Session.reply_to(edit self, rules: Rules, line: Line) -> Text {
   }
 }
 
+pub fn Session.recall(edit self, applicant: Code, saved: [Result]) {
+  @current = Application.recall(applicant, saved)
+}
+
 // A clerk may not see the refusal, and go on to type grades for the applicant or the sitting that
 // the line was meant to begin. Those mustn't go to the last one.
 pub fn Session.refuse(edit self, line: Line, reason: Refusal) -> Text {
   match line {
-    :command(:applicant(_)) | :invalid(:verb(:applicant), _) => @current = none
+    :command(:applicant(_) | :register(:recall(_))) | :invalid(:verb(:applicant | :recall), _) =>
+      @current = none
     :command(:sitting(_)) | :invalid(:verb(:sitting) | :unknown, _) => {
       if edit @current is some(entry) { entry.close_sitting() }
     }
@@ -58,20 +65,22 @@ pub spec fn Session.has_answered(
 spec fn follows_refusal(line: Line, before: Application?, after: Application?) -> Bool {
   was = before else return after is none
   match line {
-    :command(:applicant(_)) | :invalid(:verb(:applicant), _) => after is none
+    :command(:applicant(_) | :register(:recall(_))) | :invalid(:verb(:applicant | :recall), _) =>
+      after is none
     :command(:sitting(_)) | :invalid(:verb(:sitting) | :unknown, _) =>
       after is some(now) and now.has_closed(was)
     else => identical(after, before)
   }
 }
 
-// Grades go only to the current applicant. So if there is one, the latest APPLICANT line has to
-// have named them, and been accepted.
+// Grades go only to the current applicant. So if there is one, the latest APPLICANT or RECALL
+// line has to have named them, and been accepted.
 pub spec fn Session.is_at_named_applicant(self, before: Session, line: Line, reply: [u8]) -> Bool {
   now = @current else return true
   match line {
-    :command(:applicant(number)) => now.applicant == number and "OK ".bytes.is_prefix_of(reply)
-    :invalid(:verb(:applicant), _) => false
+    :command(:applicant(number) | :register(:recall(number))) =>
+      now.applicant == number and "OK ".bytes.is_prefix_of(reply)
+    :invalid(:verb(:applicant | :recall), _) => false
     else => before.current is some(was) and was.applicant == now.applicant
   }
 }
@@ -117,6 +126,14 @@ spec fn is_carried_out(
 ) -> Bool {
   if command is :applicant(number) {
     return after is some(new) and new.applicant == number and new.is_blank()
+  }
+
+  // The registrar's claims say which grades a recalled applicant has.
+  if command is :register(:recall(number)) {
+    return after is some(new)
+      and new.applicant == number
+      and new.named_sitting() is none
+      and not new.is_read_back()
   }
 
   was = before

@@ -88,6 +88,7 @@ test "a new applicant inherits nothing" {
 test "HELP lists what the clerk may type" {
   help = last_reply("help")
   expect help.starts_with("COMMAND APPLICANT number - ")
+  expect help.contains("\nCOMMAND {each("ADMIT", "RECORD", "REGISTER", "WITHDRAW", "RECALL")} ")
   expect help.contains("\nEXAMS WAEC NECO NABTEB\nSUBJECTS ENGLISH MATHS ")
 }
 

@@ -80,7 +80,7 @@ fn answer(edit dialogue: Session, rules: Rules, line: Line) -> Text {
   claim if succeeds { dialogue.is_at_named_sitting(old dialogue, line, result) }
 
   if line is :command(:register(request)) and Registry.saved() is some(register) {
-    return registrar.run(dialogue, rules, register.value, request) catch Refusal(reason) {
+    return registrar.run(edit dialogue, rules, register.value, request) catch Refusal(reason) {
       dialogue.refuse(line, reason)
     }
   }
