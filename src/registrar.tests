@@ -1,5 +1,6 @@
 // These tests run the real main, with a register on a simulated disk.
-import server/scenarios { checkpoint, kill, start, write_bytes }
+import tasks
+import server/scenarios { write_file, checkpoint, kill, start, write_bytes }
 import ./main
 
 with scenarios
@@ -139,13 +140,101 @@ fn recall_ada() {
   clerk.refuses("READBACK", "NO-APPLICANT")
 }
 
-test "clerks share one register, which outlasts a kill" {
+// Each clerk sends the line at the same time. Returns the last line of each one's reply.
+fn all_send(clerks: [Clerk], line: Str) -> List<Text> {
+  tasks.map(clerks, clerk => clerk.ask(line).last() else "")
+}
+
+// Checks that just one applicant was admitted, and returns them with the other replies.
+fn sole_winner(outcomes: [Text]) -> (Text, List<Text>) {
+  [winner] = outcomes.filter(each => each.starts_with("OK ADMITTED ")) else panic("{outcomes}")
+  (winner.words().list()[2], outcomes.filter(each => each != winner))
+}
+
+fn race_for_a_place_and_a_sitting() {
+  clerks = List.filled_by(20, i => Clerk { name: "racer-{i + 1}" })
+  clerks[0].accepts(["WITHDRAW ABU MICROBIOLOGY"])
+  for i, clerk in clerks {
+    clerk.enter("P{i + 1}", 901 + i)
+    clerk.confirm()
+  }
+
+  (_, too_late) = sole_winner(all_send(clerks, "ADMIT MICROBIOLOGY"))
+  expect too_late.count(each => each.starts_with("ERR FULL MICROBIOLOGY ")) == 19
+
+  for i, clerk in clerks {
+    clerk.enter("Q{i + 1}", 555)
+    clerk.confirm()
+  }
+
+  (holder, others) = sole_winner(all_send(clerks, "ADMIT MEDICINE"))
+  expect others.count(each => each.starts_with("ERR SITTING-TAKEN WAEC 2024 555 BY {holder} "))
+    == 19
+}
+
+fn without_microbiology() -> Text {
+  (before, rest) = sample_rules.cut_text(`"code": "MICROBIOLOGY",`)
+  after = rest?.cut_text(`"code": "AGRICULTURE",`).1 else panic("Agriculture comes next")
+  before + `"code": "AGRICULTURE",` + after
+}
+
+fn restart_under_new_rules() {
+  write_file("rules.json", with_places(without_microbiology(), "MEDICINE", 0))
+  start([])
+  clerk = Clerk { name: "under-new-rules" }
+  expect clerk.ask("RECORD ADA") == adas_record
+  expect clerk.ask("REGISTER MEDICINE").last() == "OK REGISTER MEDICINE 1 OF 0"
+  expect clerk.ask("REGISTER MICROBIOLOGY").last() == "OK REGISTER MICROBIOLOGY 2"
+  clerk.refuses("REGISTER NURSING", "UNKNOWN-COURSE")
+  clerk.accepts(["RECALL ADA", "WITHDRAW ADA MICROBIOLOGY"])
+  clerk.confirm()
+  clerk.refuses("ADMIT MEDICINE", "NOT-QUALIFIED MEDICINE")
+  expect clerk.ask("ADMIT AGRICULTURE").last() == "OK ADMITTED ADA AGRICULTURE"
+
+  clerk.enter("CHIDI", 444)
+  clerk.confirm()
+  clerk.refuses("ADMIT MEDICINE", "FULL MEDICINE")
+  clerk.refuses("ADMIT MICROBIOLOGY", "UNKNOWN-COURSE")
+}
+
+test "clerks share one register, which outlasts a kill and a change of rules" {
   with_server(() => {
     admit_ada()
     admit_bayo_without_adas_sitting()
     give_bayos_place_to_abu()
     restart_after_a_kill()
     recall_ada()
+    race_for_a_place_and_a_sitting()
+    restart_under_new_rules()
+  })
+}
+
+test "a recalled grade in a subject or an examination that's gone fills nothing" {
+  with_server(() => {
+    admit_ada()
+    file = each(sample_rules.replace("NECO", "GCE"), sample_rules.replace("PHYSICS", "SCIENCE"))
+    write_file("rules.json", file)
+    start([])
+
+    clerk = Clerk { name: "a" }
+    expect clerk.ask("RECORD ADA") == adas_record
+    clerk.accepts(["RECALL ADA"])
+    expect clerk.ask("READBACK") == adas_read_back
+    clerk.accepts(["CONFIRM", "WITHDRAW ADA MICROBIOLOGY"])
+    clerk.refuses("ADMIT MICROBIOLOGY", "NOT-QUALIFIED MICROBIOLOGY")
+    for question in ["CHECK MICROBIOLOGY", "RESIT"] {
+      expect clerk.ask(question).count(line => line.starts_with("MISSING ")) == 1
+    }
+
+    clerk.accepts(["NEAREST"])
+  })
+}
+
+test "the server doesn't start with a bad number of places" {
+  with_server(() => {
+    write_file("rules.json", with_places(sample_rules, "MICROBIOLOGY", -1))
+    refused = scenarios.run_command("--listen 127.0.0.1:8091 --rules rules.json")
+    expect refused.exit_code == 2 and refused.stderr.contains("courses[2].places")
   })
 }
 
