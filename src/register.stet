@@ -3,6 +3,7 @@ import server/saved_state
 import server/store
 import ./admission { Admission, used_grades }
 import ./candidate { Candidate }
+import ./eligibility { Approval }
 import ./names { Code }
 import ./refusal { Refusal }
 import ./results { Sitting, sittings_of }
@@ -52,40 +53,45 @@ pub fn Register.admitted_to(self, course: Code) -> List<Code> {
   @admissions.all_by(it => it.seniority).under(course).keys()
 }
 
-// The refusals are in the order that README.md gives.
-pub fn Register.admit(edit self, proposed: Candidate) -> Admission fails Refusal {
-  applicant = proposed.entry.applicant
+// Fails if the candidate can't be admitted. The refusals are in the order that README.md gives.
+pub fn Register.check_admission(self, proposed: Candidate) -> Approval fails Refusal {
   course = proposed.course
-  confirmed = proposed.entry.confirmed_results()
+  if @admissions.get(proposed.entry.applicant) is some(held) {
+    fail Refusal.already_admitted(held.course)
+  }
 
-  if @admissions.get(applicant) is some(held) { fail Refusal.already_admitted(held.course) }
   approval = proposed.approval else fail Refusal.not_qualified(course.code)
-  for sitting in sittings_of(confirmed) {
+  for sitting in sittings_of(proposed.entry.confirmed_results()) {
     if @admissions.find(it => it.sitting, sitting) is some((holder, _)) {
       fail Refusal.sitting_taken(sitting, holder)
     }
   }
 
-  if course.places is some(places)
-      and @admissions.count_by(it => it.course, course.code) >= places {
-    fail Refusal.course_full(course.code)
-  }
-
+  taken = @admissions.count_by(it => it.course, course.code)
+  if course.places is some(places) and taken >= places { fail Refusal.course_full(course.code) }
   if @admissions.size() >= max_admissions { fail Refusal.register_full(max_admissions) }
+  approval
+}
 
+pub fn Register.admit(edit self, proposed: Candidate) -> Admission fails Refusal {
+  approval = @check_admission(proposed)
   added = Admission {
-    course: course.code,
+    course: proposed.course.code,
     serial: @next_serial,
-    results: confirmed,
+    results: proposed.entry.confirmed_results(),
     used: used_grades(approval),
   }
 
-  @admissions.insert(applicant, added)
+  @admissions.insert(proposed.entry.applicant, added)
   @next_serial += 1
   added
 }
 
-pub fn Register.withdraw(edit self, applicant: Code, course: Code) fails Refusal {
+pub fn Register.check_withdrawal(self, applicant: Code, course: Code) fails Refusal {
   if @admission_of(applicant).course != course { fail Refusal.not_admitted(applicant) }
+}
+
+pub fn Register.withdraw(edit self, applicant: Code, course: Code) fails Refusal {
+  @check_withdrawal(applicant, course)
   @admissions.remove(applicant)
 }

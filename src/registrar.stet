@@ -11,13 +11,14 @@ import ./replies
 import ./rules { Rules }
 import ./session { Session }
 
-// `register` is only for reading. A change is checked against the register as it is by then.
+// `register` is as it was when the line arrived, so the registry checks a change again as it saves
+// it. Checking here first gets the clerk the real reason even while the disk is refusing changes.
 pub fn run(edit dialogue: Session, rules: Rules, register: Register, request: Request) -> Text {
   match request {
-    :admit(code) => admit(dialogue, rules, code)
+    :admit(code) => admit(dialogue, rules, register, code)
     :record(applicant) => replies.admission("RECORD", applicant, register.admission_of(applicant))
     :list(code) => list(rules, register, code)
-    :withdraw(applicant, code) => withdraw(applicant, code)
+    :withdraw(applicant, code) => withdraw(register, applicant, code)
     :recall(applicant) => {
       saved = register.admission_of(applicant)
       dialogue.recall(applicant, saved.results)
@@ -26,12 +27,13 @@ pub fn run(edit dialogue: Session, rules: Rules, register: Register, request: Re
   }
 }
 
-fn admit(dialogue: Session, rules: Rules, code: Code) -> Text {
+fn admit(dialogue: Session, rules: Rules, register: Register, code: Code) -> Text {
   entry = dialogue.current else fail Refusal.no_applicant
   course = rules.course(code)
 
   // Only a shutdown cancels the search.
   proposed = cores.compute(() => Candidate(entry, course)) else fail listener.EndReason.draining
+  _ = register.check_admission(proposed)
   match Registry.admit(proposed) {
     :admitted(added) => replies.admission("ADMITTED", entry.applicant, added)
     :refused(reason) => fail reason
@@ -47,7 +49,8 @@ fn list(rules: Rules, register: Register, code: Code) -> Text fails Refusal {
   replies.register(code, admitted, course?.places)
 }
 
-fn withdraw(applicant: Code, code: Code) -> Text fails Refusal {
+fn withdraw(register: Register, applicant: Code, code: Code) -> Text fails Refusal {
+  register.check_withdrawal(applicant, code)
   match Registry.withdraw(applicant, code) {
     :withdrawn => replies.ok("WITHDRAWN {applicant} {code}")
     :refused(reason) => fail reason

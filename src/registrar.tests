@@ -1,6 +1,8 @@
 // These tests run the real main, with a register on a simulated disk.
 import tasks
-import server/scenarios { write_file, checkpoint, kill, start, write_bytes }
+import server/scenarios {
+  DiskFault, power_loss, set_disk_fault, write_file, checkpoint, kill, start, write_bytes,
+}
 import ./main
 
 with scenarios
@@ -308,5 +310,77 @@ test "the server says why it won't start, if its folder is in use or is a file" 
     second = scenarios.run_command("--listen 127.0.0.1:8091 --rules rules.json --data {folder}")
     expect second.exit_code == exit_code and second.stdout == ""
     expect second.stderr.contains("can't keep the register in {folder}: {reason}")
+  })
+}
+
+// ## Races and failures
+
+fn ready_clerk(name: Str, applicant: Str, number: Int) -> Clerk {
+  clerk = Clerk { name }
+  clerk.enter(applicant, number)
+  clerk.confirm()
+  clerk
+}
+
+test "in any order, only one clerk gets an applicant, a sitting or a last place" {
+  with_server(() => {
+    admit_ada()
+    (entries, course, refusal) = each(
+      ([("P", 1), ("P", 2), ("P", 3)], "MEDICINE", "ALREADY-ADMITTED"),
+      ([("P", 1), ("Q", 1), ("R", 1)], "MEDICINE", "SITTING-TAKEN"),
+      ([("P", 1), ("Q", 2), ("R", 3)], "MICROBIOLOGY", "FULL"),
+    )
+
+    clerks = List.filled_by(3, i => ready_clerk("clerk-{i}", entries[i].0, entries[i].1))
+    (winner, others) = sole_winner(simulate(only: [], () => all_send(clerks, "ADMIT {course}")))
+    expect others.count(each => each.starts_with("ERR {refusal} ")) == 2
+    expect clerks[0].ask("REGISTER {course}").filter(line => line != "ADMITTED ADA") is [only, _]
+      and only == "ADMITTED {winner}"
+  })
+}
+
+test "whatever fails, an ADMIT or a WITHDRAW that got OK is never lost" {
+  with_server(() => {
+    admit_ada()
+    clerk = ready_clerk("a", "BAYO", 333)
+    (admitted, withdrawn) = simulate(
+      () => tasks.all(
+        () => clerk.ask("ADMIT MEDICINE").last() else "",
+        () => Clerk { name: "b" }.ask("WITHDRAW ADA MICROBIOLOGY").last() else "",
+      )
+    )
+
+    // A later save mustn't be built on one that failed.
+    ready_clerk("c", "CHIDI", 444).accepts(["ADMIT AGRICULTURE"])
+    power_loss()
+    start([])
+
+    reader = Clerk { name: "d" }
+    reader.accepts(["RECORD CHIDI"])
+    if admitted.starts_with("OK ") { reader.accepts(["RECORD BAYO"]) }
+    if withdrawn.starts_with("OK ") { reader.refuses("RECORD ADA", "NOT-ADMITTED ADA") }
+    for reply in [admitted, withdrawn].filter(reply => reply.starts_with("ERR ")) {
+      expect reply.starts_with("ERR NOT-SAVED ")
+    }
+  })
+}
+
+const not_saved = "ERR NOT-SAVED that may not have been saved, so look with RECORD"
+
+test "after a save that may have failed, RECORD shows what a restart would" {
+  with_server(() => {
+    admit_ada()
+    clerk = ready_clerk("a", "BAYO", 333)
+    (line, applicant) = each(("ADMIT MEDICINE", "BAYO"), ("WITHDRAW ADA MICROBIOLOGY", "ADA"))
+    set_disk_fault(each(DiskFault.full, DiskFault.error))
+    expect clerk.ask(line) == [not_saved]
+    clerk.refuses("ADMIT LAW", "NOT-QUALIFIED LAW")
+    clerk.refuses("WITHDRAW ADA LAW", "NOT-ADMITTED ADA")
+    seen = clerk.ask("RECORD {applicant}")
+
+    set_disk_fault(:ok)
+    kill()
+    start([])
+    expect Clerk { name: "b" }.ask("RECORD {applicant}") == seen
   })
 }
