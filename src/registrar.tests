@@ -384,3 +384,22 @@ test "after a save that may have failed, RECORD shows what a restart would" {
     expect Clerk { name: "b" }.ask("RECORD {applicant}") == seen
   })
 }
+
+test "the OK for a save doesn't wait for the lines that were sent after it" {
+  with_server(() => {
+    clerk = ready_clerk("a", "BAYO", 333)
+    set_disk_fault(:slow(2s))
+    expect clerk.ask("ADMIT MEDICINE\nWITHDRAW BAYO MEDICINE").last() == "OK ADMITTED BAYO MEDICINE"
+  })
+}
+
+// A long address may arrive in pieces, and its first one doesn't show that it's HTTP.
+test "a web page can't have a browser send a command" {
+  with_server(() => {
+    admit_ada()
+    _ = write_bytes("browser", "POST /{"a".repeat(each(0, 2000, 100_000))}", 1s)
+    request = " HTTP/1.1\r\nHost: office\r\n\r\nWITHDRAW ADA MICROBIOLOGY\r\n"
+    _ = write_bytes("browser", request, 1s)
+    expect Clerk { name: "a" }.ask("RECORD ADA") == adas_record
+  })
+}
