@@ -1,7 +1,8 @@
 // A model of one clerk's dialogue, written from README.md and NOTES.md. It sees only the lines that
 // are typed and the text that comes back, and calls none of the program's functions.
 import random { Rng }
-import ./drawn { Step }
+import ./book { Book, Entry }
+import ./drawn { Request, Step }
 import ./judge
 import ./model
 import ./names { Code }
@@ -21,34 +22,69 @@ type Refused { word: Text }
 
 fn refused(word: Str) -> Refused { Refused { word } }
 
-// Types random lines, and checks each reply. Returns the first two words of each one's last line.
+// Types random lines to a server with no register, and checks each reply. Returns the first two
+// words of each one's last line.
 pub fn play(edit rng: Rng, courses: [Course], send: fn(Str) -> Text) -> List<Text> {
-  var desk = Desk {}, outcomes = List<Text>()
+  var desk = Desk {}, shared: Book? = none, outcomes = List<Text>()
   for step in drawn.steps(edit rng) {
     typed = step.typed(edit rng)
-    reply = send(typed)
-    lines = reply.lines().map(line => copy line)
-    expect reply == lines.join("\r\n") + "\r\n"
-    outcomes.push(lines[lines.size - 1].words().list().first_items(2).join(" "))
-
-    // The model keeps its draft only if the step is accepted.
-    var draft = copy desk
-    draft.follow(step, lines, courses) catch Refused { word } {
-      expect lines.size == 1 and reply.starts_with("ERR {word} ")
-      desk.follow_refusal(typed)
-      continue
-    }
-
-    desk = draft
+    outcomes.push(desk.judge(edit shared, courses, step, typed, send(typed)))
   }
 
   outcomes
 }
 
-fn Desk.follow(edit self, step: Step, lines: [Text], courses: [Course]) {
+// The same for two new clerks, who take turns with one register.
+pub fn play_together(
+  edit rng: Rng,
+  edit shared: Book?,
+  courses: [Course],
+  send: fn(Int, Str) -> Text,
+) -> List<Text> {
+  var desks = [Desk {}, Desk {}], outcomes = List<Text>()
+  for _ in 0..25 {
+    clerk = rng.below(2)
+    for step in drawn.register_steps(edit rng) {
+      typed = step.typed(edit rng)
+      outcomes.push(desks[clerk].judge(edit shared, courses, step, typed, send(clerk, typed)))
+    }
+  }
+
+  outcomes
+}
+
+fn Desk.judge(
+  edit self,
+  edit shared: Book?,
+  courses: [Course],
+  step: Step,
+  typed: Str,
+  reply: Str,
+) -> Text {
+  lines = reply.lines().map(line => copy line)
+  expect reply == lines.join("\r\n") + "\r\n"
+  outcome = lines[lines.size - 1].words().list().first_items(2).join(" ")
+
+  // The model keeps its draft only if the step is accepted.
+  var draft = copy self
+  draft.follow(step, lines, courses, edit shared) catch Refused { word } {
+    expect lines.size == 1 and reply.starts_with("ERR {word} ")
+    @follow_refusal(typed)
+    return outcome
+  }
+
+  self = draft
+  outcome
+}
+
+fn Desk.follow(edit self, step: Step, lines: [Text], courses: [Course], edit shared: Book?) {
   details = lines[..lines.size - 1]
   match step {
     :slip(_, word) => fail refused(word)
+    :request(request) => {
+      edit kept = shared else fail refused("NO-REGISTER")
+      @follow_request(request, lines, courses, edit kept)
+    }
     :applicant(number) => {
       self = Desk { applicant: number }
       expect lines == ["OK APPLICANT {number}"]
@@ -101,10 +137,7 @@ fn Desk.follow(edit self, step: Step, lines: [Text], courses: [Course]) {
       expect lines == ["OK CONFIRMED {number}"]
     }
     :check(code) => {
-      number = @number()
-      course =
-        courses.first_where(course => course.code == code) else fail refused("UNKNOWN-COURSE")
-      if not @is_confirmed { fail refused("NOT-CONFIRMED") }
+      (number, course) = @checked(code, courses)
       if model.qualifies(course, @entered) {
         @failed = none
         expect lines.last() == "OK QUALIFIED {number} {code}"
@@ -130,12 +163,50 @@ fn Desk.follow(edit self, step: Step, lines: [Text], courses: [Course]) {
   }
 }
 
+fn Desk.follow_request(
+  edit self,
+  request: Request,
+  lines: [Text],
+  courses: [Course],
+  edit kept: Book,
+) {
+  match request {
+    :admit(code) => {
+      (applicant, course) = @checked(code, courses)
+      grades = @in_read_back_order()
+      if kept.refusal(applicant, course, grades) is some(words) { fail refused(words) }
+      expect lines.last() == "OK ADMITTED {applicant} {code}"
+      used_lines = copy lines[..lines.size - 1]
+      judge.approval(used_lines, course, grades)
+      kept.entries.push(Entry { applicant, course: code, grades, used_lines })
+    }
+    :record(applicant) => {
+      held = kept.entry(applicant) else fail refused("NOT-ADMITTED {applicant}")
+      expect lines == held.used_lines + ["OK RECORD {applicant} {held.course}"]
+    }
+    :register(code) => {
+      listing = kept.listing(code, courses) else fail refused("UNKNOWN-COURSE")
+      expect lines == listing
+    }
+    :withdraw(applicant, code) => {
+      if kept.entry(applicant)?.course != code { fail refused("NOT-ADMITTED {applicant}") }
+      kept.entries.retain(each => each.applicant != applicant)
+      expect lines == ["OK WITHDRAWN {applicant} {code}"]
+    }
+    :recall(applicant) => {
+      held = kept.entry(applicant) else fail refused("NOT-ADMITTED {applicant}")
+      self = Desk { applicant, entered: held.grades }
+      expect lines == ["OK RECALLED {applicant} {held.course}"]
+    }
+  }
+}
+
 // Only the line's length and its first word matter, and not why it was refused.
 fn Desk.follow_refusal(edit self, typed: Str) {
   if typed.size > 1024 {
     @open = none
   } else if typed.upper_ascii().words().first() is some(first) {
-    if first == "APPLICANT" { self = Desk {} }
+    if first == "APPLICANT" or first == "RECALL" { self = Desk {} }
     if first == "SITTING" or not drawn.commands.has(first) { @open = none }
   }
 }
@@ -145,6 +216,13 @@ fn Desk.number(self) -> Code { @applicant else fail refused("NO-APPLICANT") }
 fn Desk.sitting(self) -> Sitting {
   _ = @number()
   @open else fail refused("NO-SITTING")
+}
+
+fn Desk.checked(self, code: Code, courses: [Course]) -> (Code, Course) {
+  number = @number()
+  course = courses.first_where(course => course.code == code) else fail refused("UNKNOWN-COURSE")
+  if not @is_confirmed { fail refused("NOT-CONFIRMED") }
+  (number, course)
 }
 
 fn Desk.advised(self) -> Course {
@@ -161,9 +239,13 @@ fn Desk.withdraw(edit self) {
 }
 
 // The oldest sitting is first, and its grades are in the order they were entered.
+fn Desk.in_read_back_order(self) -> List<Result> {
+  @entered.sorted_by(each => (each.sitting.year, model.named(each.sitting)))
+}
+
 fn Desk.listing(self) -> List<Text> {
   var lines = List<Text>(), above: Sitting? = none
-  for each in @entered.sorted_by(each => (each.sitting.year, model.named(each.sitting))) {
+  for each in @in_read_back_order() {
     if above != each.sitting { lines.push("SITTING {model.named(each.sitting)}") }
     lines.push("GRADE {each.subject} {model.spelled(each.grade)}")
     above = each.sitting

@@ -13,6 +13,7 @@ const course_codes: List<Code> = ["W", "X", "Y", "Z"]
 pub fn courses(edit rng: Rng) -> List<Course> {
   var drawn = course_codes.map(code => model.random_course(edit rng, code))
   for edit course in drawn {
+    if rng.below(3) > 0 { course.places = rng.below(3) }
     for edit route in course.routes {
       if rng.below(2) == 0 { route.exam_groups = usual_groups }
       open_group = one_of(edit rng, model.subjects)
@@ -32,7 +33,8 @@ fn is_compulsory(requirement: Requirement) -> Bool { requirement.subjects == [re
 pub fn rules_file(offered: [Course]) -> Text {
   entries = offered.map(course => {
     routes = course.routes.map(route => route_json(route)).join(", ")
-    "\{\"code\": \"{course.code}\", \"name\": \"{course.name}\", \"routes\": [{routes}]\}"
+    places = if course.places is some(count) { "\"places\": {count}, " } else { "" }
+    "\{\"code\": \"{course.code}\", \"name\": \"{course.name}\", {places}\"routes\": [{routes}]\}"
   })
 
   """
@@ -92,11 +94,15 @@ pub type Step =
   | check(Code)
   | nearest
   | resit
+  | request(Request)
   | slip(line: Text, refusal: Text)
+
+pub type Request = admit(Code) | record(Code) | register(Code) | withdraw(Code, Code) | recall(Code)
 
 pub const commands: List<Text> = [
   "APPLICANT", "SITTING", "GRADE", "REMOVE", "DROP", "READBACK", "CONFIRM",
   "CHECK", "NEAREST", "RESIT", "COURSES", "RULES", "HELP", "QUIT",
+  "ADMIT", "RECORD", "REGISTER", "WITHDRAW", "RECALL",
 ]
 
 const slips: List<(Text, Text)> = [
@@ -109,6 +115,7 @@ const slips: List<(Text, Text)> = [
   ("SITTING WACE 2024 1", "UNKNOWN-EXAM"),
   ("SITTING WAEC 2024 N.2", "BAD-WORD"),
   ("APPLICANT A.B", "BAD-WORD"),
+  ("RECALL A.B", "BAD-WORD"),
   ("", "UNKNOWN-COMMAND"),
 ]
 
@@ -131,10 +138,10 @@ pub fn steps(edit rng: Rng) -> List<Step> {
   drawn
 }
 
-// The clerk types on for a while. After a bad APPLICANT, they then begin again.
+// The clerk types on for a while. After a bad APPLICANT or RECALL, they then begin again.
 fn unnoticed_slip(edit rng: Rng) -> List<Step> {
   var run: List<Step> = [slip(edit rng), any_step(edit rng), grades(edit rng)]
-  if run[0] is :slip(line, _) and line.starts_with("APPLICANT") {
+  if run[0] is :slip(line, _) and line.words().first() is some("APPLICANT" | "RECALL") {
     run.append([sitting(edit rng), grades(edit rng), :applicant("BAYO")])
   }
 
@@ -152,10 +159,43 @@ fn any_step(edit rng: Rng) -> Step {
     check(edit rng),
     :nearest,
     :resit,
+    request(edit rng),
     slip(edit rng),
   ]
 
   one_of(edit rng, choices)
+}
+
+const applicants: List<Code> = ["ADA", "BAYO", "CHIDI", "DAYO"]
+
+// A run of steps for a clerk who shares a register.
+pub fn register_steps(edit rng: Rng) -> List<Step> {
+  applicant = one_of(edit rng, applicants)
+  admit = Step.request(:admit(one_of(edit rng, course_codes)))
+  passes = Step.grade(model.subjects.map(subject => (subject, one_of(edit rng, Grade.all[..4]))))
+  match rng.below(10) {
+    0 | 1 => [:applicant(applicant), sitting(edit rng), passes, :read_back, :confirm, admit]
+    2 => [:request(:recall(applicant)), any_step(edit rng), :read_back, :confirm, admit]
+    3 => [sitting(edit rng), grades(edit rng), :read_back, :confirm, admit]
+    4 => [check(edit rng), request(edit rng), :nearest]
+    5 => unnoticed_slip(edit rng)
+    6 => course_codes.map(code => :request(:withdraw(applicant, code)))
+    else => [request(edit rng), any_step(edit rng)]
+  }
+}
+
+fn request(edit rng: Rng) -> Step {
+  applicant = one_of(edit rng, applicants)
+  code = one_of(edit rng, course_codes + ["MAGIC"])
+  choices: List<Request> = [
+    :admit(code),
+    :record(applicant),
+    :register(code),
+    :withdraw(applicant, code),
+    :recall(applicant),
+  ]
+
+  :request(one_of(edit rng, choices))
 }
 
 // Any command may have too many words, lose a letter or be too long.
@@ -200,6 +240,11 @@ pub fn Step.typed(self, edit rng: Rng) -> Text {
     :check(code) => "CHECK {code}"
     :nearest => "NEAREST"
     :resit => "RESIT"
+    :request(:admit(code)) => "ADMIT {code}"
+    :request(:record(applicant)) => "RECORD {applicant}"
+    :request(:register(code)) => "REGISTER {code}"
+    :request(:withdraw(applicant, code)) => "WITHDRAW {applicant} {code}"
+    :request(:recall(applicant)) => "RECALL {applicant}"
     :slip(mistyped, _) => mistyped
   }
 

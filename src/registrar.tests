@@ -1,8 +1,12 @@
 // These tests run the real main, with a register on a simulated disk.
+import random
 import tasks
 import server/scenarios {
   DiskFault, power_loss, set_disk_fault, write_file, checkpoint, kill, start, write_bytes,
 }
+import ./book { Book }
+import ./dialogue
+import ./drawn
 import ./main
 
 with scenarios
@@ -401,5 +405,41 @@ test "a web page can't have a browser send a command" {
     request = " HTTP/1.1\r\nHost: office\r\n\r\nWITHDRAW ADA MICROBIOLOGY\r\n"
     _ = write_bytes("browser", request, 1s)
     expect Clerk { name: "a" }.ask("RECORD ADA") == adas_record
+  })
+}
+
+// ## Against the model
+
+// Each day, the server is killed, and starts again under new rules that leave out one course.
+fn play_days(seed: u64, days: Int) -> List<Text> {
+  var rng = random.new(seed), shared: Book? = Book {}, outcomes = List<Text>()
+  for day in 0..days {
+    var courses = drawn.courses(edit rng)
+    _ = courses.remove(rng.below(courses.size))
+    write_file("rules.json", drawn.rules_file(courses))
+    kill()
+    start([])
+
+    outcomes += dialogue.play_together(edit rng, edit shared, courses, (clerk, line) => {
+      reply = write_bytes("clerk-{clerk}-on-{day}", "{line}\r\n", 5s).bytes().utf8_lossy()
+      copy reply.trim_prefix("OK READY Drawn\r\n")
+    })
+  }
+
+  outcomes
+}
+
+test "clerks who share a register agree with the model" (seed: u64) {
+  with_server(() => _ = play_days(seed, 3))
+}
+
+test "those dialogues reach each of the register's replies" {
+  with_server(() => {
+    outcomes = play_days(1, 60)
+    accepted = ["ADMITTED", "RECORD", "REGISTER", "WITHDRAWN", "RECALLED"]
+    refused = ["ALREADY-ADMITTED", "NOT-QUALIFIED", "SITTING-TAKEN", "FULL", "NOT-ADMITTED"]
+    for wanted in accepted.map(word => "OK {word}") + refused.map(word => "ERR {word}") {
+      expect outcomes.count(outcome => outcome == wanted) >= 10
+    }
   })
 }

@@ -1,0 +1,43 @@
+// A model of the register, written from README.md. It's one list, which is searched every time, and
+// it calls none of the program's functions.
+import ./model
+import ./names { Code }
+import ./results { Result }
+import ./rules { Course }
+
+pub data Entry { applicant: Code, course: Code, grades: List<Result>, used_lines: List<Text> }
+
+// The oldest admission is first.
+pub data Book { entries: List<Entry> = [] }
+
+pub fn Book.entry(self, applicant: Code) -> Entry? {
+  @entries.first_where(each => each.applicant == applicant)
+}
+
+// `grades` are in read-back order.
+pub fn Book.refusal(self, applicant: Code, course: Course, grades: List<Result>) -> Text? {
+  if @entry(applicant) is some(held) { return "ALREADY-ADMITTED {held.course}" }
+  if not model.qualifies(course, grades) { return "NOT-QUALIFIED {course.code}" }
+  for grade in grades {
+    for other in @entries {
+      if other.grades.any(each => each.sitting == grade.sitting) {
+        return "SITTING-TAKEN {model.named(grade.sitting)} BY {other.applicant}"
+      }
+    }
+  }
+
+  taken = @entries.count(each => each.course == course.code)
+  if course.places is some(places) and taken + 1 > places { return "FULL {course.code}" }
+  none
+}
+
+// The reply to REGISTER, or none if it's refused.
+pub fn Book.listing(self, code: Code, courses: [Course]) -> List<Text>? {
+  lines = @entries.filter(each => each.course == code).map(each => "ADMITTED {each.applicant}")
+  summary = "OK REGISTER {code} {lines.size}"
+  for course in courses.filter(course => course.code == code) {
+    return lines + [if course.places is some(places) { "{summary} OF {places}" } else { summary }]
+  }
+
+  if lines.is_empty() { none } else { lines + [summary] }
+}
