@@ -52,6 +52,10 @@ pub spec fn Application.is_blank(self) -> Bool {
   @results.is_empty() and @open_sitting is none and @stage is :entering
 }
 
+pub spec fn Application.is_recalled(self, applicant: Code, saved: [Result]) -> Bool {
+  @applicant == applicant and @results == saved and @open_sitting is none and @stage is :entering
+}
+
 // The applicant, the grades and the sitting that's being entered are all as they were.
 pub spec fn Application.keeps(self, before: Application) -> Bool {
   @applicant == before.applicant
@@ -108,6 +112,7 @@ pub fn Application.new(applicant: Code) -> Application {
 // Saved grades have to be read back and confirmed again, like any that were typed.
 pub fn Application.recall(applicant: Code, saved: [Result]) -> Application {
   require Set.of(saved.map(each => (each.sitting, each.subject))).size == saved.size
+  claim result.is_recalled(applicant, saved)
 
   Application { applicant, results: copy saved }
 }

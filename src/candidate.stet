@@ -11,7 +11,15 @@ pub type Candidate {
   pub readonly course: Course,
   pub readonly approval: Approval?,
 }
+  claim @entry.is_confirmed()
+  claim match @approval {
+    some(found) => eligibility.is_valid(found, @course, @entry.entered())
+    none => not eligibility.qualifies(@course, @entry.entered())
+  }
 
 pub fn Candidate.new(entry: Application, course: Course) -> Candidate fails Refusal {
+  claim succeeds == entry.is_confirmed()
+  claim if succeeds { identical(result.entry, entry) and result.course == course }
+
   Candidate { entry, course, approval: eligibility.approve(course, entry.confirmed_results()) }
 }

@@ -6,7 +6,7 @@ import ./candidate { Candidate }
 import ./eligibility { Approval }
 import ./names { Code }
 import ./refusal { Refusal }
-import ./results { Sitting, sittings_of }
+import ./results { Sitting, has_sat, sittings_of }
 
 const max_admissions = 100_000
 
@@ -24,7 +24,11 @@ pub Register is saved_state.Stored {
       was is none or now is none
     })
 
-    tx.guard_rule("an admission never changes until it's withdrawn", is_fixed)
+    kept_is_fixed = tx.keeps_rule("an admission never changes until it's withdrawn", is_fixed)
+    proved require kept_is_fixed
+    if not tx.skips_proof {
+      proved require if before.shares_no_sitting() { after.shares_no_sitting() }
+    }
   }
 }
 
@@ -36,15 +40,67 @@ data Indexes {
 
 Indexes is store.Indexes<Code, Admission> {
   fn add_keys(edit self, _applicant: Code, saved: Admission) {
+    claim every code: Code {
+      @course.has(code) == ((old @course).has(code) or code == saved.course)
+    }
+
+    claim every sat: Sitting {
+      @sitting.has(sat) == ((old @sitting).has(sat) or has_sat(saved.results, sat))
+    }
+
     @course.add(saved.course)
     @seniority.add((saved.course, saved.serial))
-    for sitting in sittings_of(saved.results) { @sitting.add_unique(sitting) }
+    sittings = sittings_of(saved.results)
+    for at, sitting in sittings {
+      invariant every sat: Sitting {
+        @sitting.has(sat) == ((old @sitting).has(sat) or sittings[..at].has(sat))
+      }
+
+      @sitting.add_unique(sitting)
+    }
   }
 }
 
-pub fn Register.new() -> Register { Register {} }
+// ## What the claims say of a register
+
+pub spec fn Register.saved_for(self, applicant: Code) -> Admission? { @admissions.row(applicant) }
+
+spec fn Register.holds(self, applicant: Code, sitting: Sitting) -> Bool {
+  @saved_for(applicant) is some(saved) and has_sat(saved.results, sitting)
+}
+
+spec fn Register.shares_no_sitting(self) -> Bool {
+  every one: Code, other: Code, sitting: Sitting {
+    if @holds(one, sitting) and @holds(other, sitting) { one == other }
+  }
+}
+
+spec fn Register.places_taken(self, course: Code) -> Int {
+  @admissions.rows_with(it => it.course, course).size()
+}
+
+spec fn Register.may_admit(self, proposed: Candidate) -> Bool {
+  confirmed = proposed.entry.entered()
+  @saved_for(proposed.entry.applicant) is none
+    and eligibility.qualifies(proposed.course, confirmed)
+    and (every holder: Code {
+      every each in confirmed { not @holds(holder, each.sitting) }
+    })
+    and (if proposed.course.places is some(places) { @places_taken(proposed.course.code) < places })
+    and @admissions.size() < 100_000
+}
+
+// ## Reading and changing it
+
+pub fn Register.new() -> Register {
+  claim result.shares_no_sitting()
+
+  Register {}
+}
 
 pub fn Register.admission_of(self, applicant: Code) -> Admission fails Refusal {
+  claim if succeeds { @saved_for(applicant) == result } else { @saved_for(applicant) is none }
+
   @admissions.get(applicant) else fail Refusal.not_admitted(applicant)
 }
 
@@ -53,8 +109,20 @@ pub fn Register.admitted_to(self, course: Code) -> List<Code> {
   @admissions.all_by(it => it.seniority).under(course).keys()
 }
 
+fn Register.holder_of(self, sitting: Sitting) -> Code? {
+  claim match result {
+    some(holder) => @holds(holder, sitting)
+    none => every applicant: Code { not @holds(applicant, sitting) }
+  }
+
+  @admissions.find(it => it.sitting, sitting)?.0
+}
+
 // Fails if the candidate can't be admitted. The refusals are in the order that README.md gives.
 pub fn Register.check_admission(self, proposed: Candidate) -> Approval fails Refusal {
+  claim succeeds == @may_admit(proposed)
+  claim if succeeds { proposed.approval == result }
+
   course = proposed.course
   if @admissions.get(proposed.entry.applicant) is some(held) {
     fail Refusal.already_admitted(held.course)
@@ -62,9 +130,7 @@ pub fn Register.check_admission(self, proposed: Candidate) -> Approval fails Ref
 
   approval = proposed.approval else fail Refusal.not_qualified(course.code)
   for sitting in sittings_of(proposed.entry.confirmed_results()) {
-    if @admissions.find(it => it.sitting, sitting) is some((holder, _)) {
-      fail Refusal.sitting_taken(sitting, holder)
-    }
+    if @holder_of(sitting) is some(holder) { fail Refusal.sitting_taken(sitting, holder) }
   }
 
   taken = @admissions.count_by(it => it.course, course.code)
@@ -74,6 +140,21 @@ pub fn Register.check_admission(self, proposed: Candidate) -> Approval fails Ref
 }
 
 pub fn Register.admit(edit self, proposed: Candidate) -> Admission fails Refusal {
+  claim succeeds == (old self).may_admit(proposed)
+  claim if fails { identical(self, old self) }
+  claim if succeeds {
+    result.is_approved(proposed.course, proposed.entry.entered())
+      and @saved_for(proposed.entry.applicant) == result
+      and @admissions.differs_only_at(old @admissions, proposed.entry.applicant)
+  }
+
+  // The harm that mustn't happen: a course that's over its places, or a certificate used twice.
+  claim if succeeds and proposed.course.places is some(places) {
+    @places_taken(proposed.course.code) <= places
+  }
+
+  claim if (old self).shares_no_sitting() { @shares_no_sitting() }
+
   approval = @check_admission(proposed)
   added = Admission {
     course: proposed.course.code,
@@ -88,10 +169,18 @@ pub fn Register.admit(edit self, proposed: Candidate) -> Admission fails Refusal
 }
 
 pub fn Register.check_withdrawal(self, applicant: Code, course: Code) fails Refusal {
+  claim succeeds == (@saved_for(applicant)?.course == course)
+
   if @admission_of(applicant).course != course { fail Refusal.not_admitted(applicant) }
 }
 
 pub fn Register.withdraw(edit self, applicant: Code, course: Code) fails Refusal {
+  claim succeeds == ((old self).saved_for(applicant)?.course == course)
+  claim if fails { identical(self, old self) }
+  claim if succeeds {
+    @saved_for(applicant) is none and @admissions.differs_only_at(old @admissions, applicant)
+  }
+
   @check_withdrawal(applicant, course)
   @admissions.remove(applicant)
 }

@@ -1,3 +1,4 @@
+import server/saved_state { fake_tx, run_rules }
 import ./application { Application }
 import ./grade { Grade }
 import ./model
@@ -82,4 +83,14 @@ test "a course lists only its own admissions, oldest first" {
   register.withdraw("P20", "X")
   _ = register.admit(candidate_for(course("X"), "P20", [2000]))
   expect register.admitted_to("X") == applicants[1..] + applicants[..1]
+}
+
+test "the store refuses a change that edits an admission" {
+  var before = Register()
+  _ = before.admit(candidate_for(course("X"), "ADA", [2024]))
+
+  var after = copy before, tx = fake_tx("", Moment.epoch())
+  expect after.admissions.update("ADA", saved => { saved.results[0].grade = :a1 })
+  run_rules(before, after, edit tx)
+  expect tx.broken_rule is not none
 }

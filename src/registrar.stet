@@ -10,10 +10,40 @@ import ./registry { Registry }
 import ./replies
 import ./rules { Rules }
 import ./session { Session }
+import ./wording
 
 // `register` is as it was when the line arrived, so the registry checks a change again as it saves
 // it. Checking here first gets the clerk the real reason even while the disk is refusing changes.
 pub fn run(edit dialogue: Session, rules: Rules, register: Register, request: Request) -> Text {
+  claim if fails or request is not :recall(_) { identical(dialogue, old dialogue) }
+  claim if request is :record(applicant) | :recall(applicant) {
+    succeeds == (register.saved_for(applicant) is not none)
+  }
+
+  claim if succeeds and request is :record(applicant) {
+    register.saved_for(applicant) is some(saved)
+      and result == wording.admission("RECORD", applicant, saved)
+  }
+
+  claim if succeeds and request is :recall(applicant) {
+    register.saved_for(applicant) is some(saved)
+      and dialogue.current is some(entry)
+      and entry.is_recalled(applicant, saved.results)
+      and result == wording.ok("RECALLED " + applicant + " " + saved.course, [])
+  }
+
+  // Only an ADMIT admits, and then it's the clerk's own applicant, to the course that they named.
+  claim before Registry.admit(proposed) {
+    request == :admit(proposed.course.code)
+      and rules.courses.has(proposed.course)
+      and identical((old dialogue).current, some(proposed.entry))
+  }
+
+  claim before Registry.withdraw(applicant, code) { request == :withdraw(applicant, code) }
+
+  claim if succeeds and request is :admit(_) { admit returned result }
+  claim if succeeds and request is :withdraw(_, _) { withdraw returned result }
+
   match request {
     :admit(code) => admit(dialogue, rules, register, code)
     :record(applicant) => replies.admission("RECORD", applicant, register.admission_of(applicant))
@@ -28,6 +58,15 @@ pub fn run(edit dialogue: Session, rules: Rules, register: Register, request: Re
 }
 
 fn admit(dialogue: Session, rules: Rules, register: Register, code: Code) -> Text {
+  // OK is only sent for an admission that was saved, and shows what was saved.
+  claim if succeeds {
+    dialogue.current is some(admitted)
+      and any Registry.admit(_) returned outcome {
+        outcome is :admitted(saved)
+          and result == wording.admission("ADMITTED", admitted.applicant, saved)
+      }
+  }
+
   entry = dialogue.current else fail Refusal.no_applicant
   course = rules.course(code)
 
@@ -50,6 +89,11 @@ fn list(rules: Rules, register: Register, code: Code) -> Text fails Refusal {
 }
 
 fn withdraw(register: Register, applicant: Code, code: Code) -> Text fails Refusal {
+  claim if succeeds {
+    Registry.withdraw returned :withdrawn
+      and result == wording.ok("WITHDRAWN " + applicant + " " + code, [])
+  }
+
   register.check_withdrawal(applicant, code)
   match Registry.withdraw(applicant, code) {
     :withdrawn => replies.ok("WITHDRAWN {applicant} {code}")

@@ -25,6 +25,12 @@ pub InFolder is Registry {
   fn saved(self) -> Frozen<Register>? { database.state() }
 
   fn admit(self, proposed: Candidate) -> Registry.admit {
+    claim before Register.admit(_, given) { identical(given, proposed) }
+    claim if result is :admitted(saved) {
+      saved_state.Database<Register>.change<Admission> returned saved
+        and Register.admit returned saved
+    }
+
     added = database.change(rules.no_caller(), (register, _) => register.admit(proposed)) catch e {
       return :refused(if e is Refusal(reason) { reason } else { :not_saved })
     }
@@ -33,6 +39,11 @@ pub InFolder is Registry {
   }
 
   fn withdraw(self, applicant: Code, course: Code) -> Registry.withdraw {
+    claim before Register.withdraw(_, named, from) { named == applicant and from == course }
+    claim if result is :withdrawn {
+      saved_state.Database.change returned _ and Register.withdraw returned _
+    }
+
     database.change(
       rules.no_caller(),
       (register, _) => register.withdraw(applicant, course),

@@ -77,6 +77,8 @@ pub fn qualified(applicant: Code, course: Course, approval: Approval) -> Text {
 
 // `heading` is ADMITTED or RECORD, which show the same lines.
 pub fn admission(heading: Str, applicant: Code, saved: Admission) -> Text {
+  claim result == wording.admission(heading, applicant, saved)
+
   details = saved.used.map(each => "USED {each.requirement}: {each.filler}")
   ok("{heading} {applicant} {saved.course}", details)
 }

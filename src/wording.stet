@@ -1,5 +1,6 @@
 // The exact bytes of each reply that a decision rests on. Only claims use this, and it shares no
 // formatting with replies.stet, so a slip there can't be repeated here.
+import ./admission { Admission }
 import ./advice { NearMiss }
 import ./eligibility { Approval }
 import ./names { Code }
@@ -33,6 +34,12 @@ pub spec fn used_lines(approval: Approval, count: Int) -> [[u8]] {
   range_list(0, count).flat_map(i => {
     filled("USED", approval.route.requirements.get(i), approval.used.get(i))
   })
+}
+
+pub spec fn admission(heading: [u8], applicant: Code, saved: Admission) -> [u8] {
+  ok(heading + " " + applicant + " " + saved.course, saved.used.map(each => {
+    "USED " + each.requirement + ": " + graded(each.filler) + " FROM " + named(each.filler.sitting)
+  }))
 }
 
 pub spec fn not_qualified(applicant: Code, course: Code, gap: Shortfall, others: [Code]) -> [u8] {
