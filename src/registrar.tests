@@ -244,6 +244,18 @@ test "the server doesn't start with a bad number of places" {
   })
 }
 
+test "ADMIT names the grades that CHECK does, when there's a choice of them" {
+  with_server(() => {
+    clerk = Clerk { name: "a" }
+    clerk.enter_ada()
+    clerk.accepts(["GRADE ENGLISH B3 ECONOMICS C6 AGRIC A1 GEOGRAPHY C4"])
+    clerk.confirm()
+    course = each("AGRICULTURE", "ECONOMICS", "CIVIL-ENG")
+    expect clerk.ask("ADMIT {course}")
+      == clerk.ask("CHECK {course}").map(line => line.replace("OK QUALIFIED", "OK ADMITTED"))
+  })
+}
+
 test "ADMIT gets CHECK's refusals first, and in the same order" {
   with_server(() => {
     admit_ada()
