@@ -80,6 +80,19 @@ fn answer(edit dialogue: Session, rules: Rules, line: Line) -> Text {
   claim if succeeds { dialogue.is_at_named_applicant(old dialogue, line, result) }
   claim if succeeds { dialogue.is_at_named_sitting(old dialogue, line, result) }
 
+  // The registrar gets this line's request and the saved register, and its reply is the answer.
+  claim before registrar.run(_, given, register, asked) {
+    given == rules
+      and line == :command(:register(asked))
+      and last Registry.saved returned latest
+      and latest is some(saved)
+      and identical(saved.value, register)
+  }
+
+  claim if succeeds and line is :command(:register(_)) {
+    registrar.run returned result or "ERR ".bytes.is_prefix_of(result)
+  }
+
   if line is :command(:register(request)) and Registry.saved() is some(register) {
     return registrar.run(edit dialogue, rules, register.value, request) catch Refusal(reason) {
       dialogue.refuse(line, reason)
