@@ -1,7 +1,7 @@
 # Notes
 
 ## Open questions about the spec
-None.
+- **May a MOVE go to a course that's full?** The ticket's list of refusals has no FULL, but it says that a MOVE counts as an ADMIT, and rule 9 lets no ADMIT take a course past its places. The rule was kept. So a MOVE that passes the ticket's five checks gets `ERR FULL new-course` if no place is left, and the applicant stays where they were.
 
 ## Rules that must always hold
 1. One subject never fills two requirements, even if it was passed twice.
@@ -15,8 +15,10 @@ None.
 9. No applicant has two admissions, no sitting is saved under two applicants, and no ADMIT takes a course past its places, even when clerks send at once.
 10. Every admission was approved on that applicant's confirmed grades, and its record never changes until it's withdrawn.
 11. An ADMIT or WITHDRAW that got OK is never lost, even if the server is killed.
+12. A MOVE happens whole or not at all, even if the server is killed, so it never leaves the applicant without an admission.
+13. A MOVE never changes anyone's saved grades.
 
-In every rule, RECALL counts as an APPLICANT line.
+In every rule, RECALL counts as an APPLICANT line. MOVE counts as a WITHDRAW and an ADMIT, made as one step, and the saved grades that it uses count as confirmed.
 
 ## Other rules that a clerk would notice
 - A sitting is known by its examination, year and candidate number together. The year only has to be four digits, from 1000 to 9999, so it may be in the future, and results never expire. A sitting with no grades doesn't count.
@@ -29,6 +31,7 @@ In every rule, RECALL counts as an APPLICANT line.
 - A line of nothing but spaces is blank, unless it's over 1,024 bytes. Then it closes the sitting, like any other line that's too long.
 - Unless they're admitted, an applicant's results last no longer than the clerk's connection.
 - An applicant who is withdrawn and admitted again goes to the end of the course's list.
+- If other clerks withdraw an applicant and admit them again with other grades while their MOVE is being checked, it gets `ERR NOT-ADMITTED`, as if it had come between the two.
 - A recalled sitting whose examination is gone from the rules can't be opened, so it can't be dropped, and a new ADMIT saves it again. To leave it out, begin with APPLICANT and type the other sittings.
 - A course's `places` has to be written in plain digits, so `null`, `2.0` and `1e2` each make the rules file bad.
 - A line that isn't a command, or is over 1,024 bytes, is refused, and the connection stays open. It's closed after 30 minutes of silence, or at once if it begins with an HTTP request.
