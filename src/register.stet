@@ -7,6 +7,8 @@ import ./eligibility { Approval }
 import ./names { Code }
 import ./refusal { Refusal }
 import ./results { Sitting, has_sat, sittings_of }
+import ./rules { Course }
+import ./transfer { Transfer }
 
 const max_admissions = 100_000
 
@@ -21,10 +23,11 @@ pub Register is store.Tables
 pub Register is saved_state.Stored {
   fn rules(before: Register, after: Register, edit tx: saved_state.Tx) {
     is_fixed = after.admissions.all_changes(before.admissions, (_, was, now) => {
-      was is none or now is none
+      (some(left), some(joined)) = (was, now) else return true
+      joined.course != left.course and joined.results == left.results
     })
 
-    kept_is_fixed = tx.keeps_rule("an admission never changes until it's withdrawn", is_fixed)
+    kept_is_fixed = tx.keeps_rule("an admission only changes by moving, with its grades", is_fixed)
     proved require kept_is_fixed
     if not tx.skips_proof {
       proved require if before.shares_no_sitting() { after.shares_no_sitting() }
@@ -118,6 +121,11 @@ fn Register.holder_of(self, sitting: Sitting) -> Code? {
   @admissions.find(it => it.sitting, sitting)?.0
 }
 
+fn Register.check_places(self, course: Course) fails Refusal {
+  taken = @admissions.count_by(it => it.course, course.code)
+  if course.places is some(places) and taken >= places { fail Refusal.course_full(course.code) }
+}
+
 // Fails if the candidate can't be admitted. The refusals are in the order that README.md gives.
 pub fn Register.check_admission(self, proposed: Candidate) -> Approval fails Refusal {
   claim succeeds == @may_admit(proposed)
@@ -133,8 +141,7 @@ pub fn Register.check_admission(self, proposed: Candidate) -> Approval fails Ref
     if @holder_of(sitting) is some(holder) { fail Refusal.sitting_taken(sitting, holder) }
   }
 
-  taken = @admissions.count_by(it => it.course, course.code)
-  if course.places is some(places) and taken >= places { fail Refusal.course_full(course.code) }
+  @check_places(course)
   if @admissions.size() >= max_admissions { fail Refusal.register_full(max_admissions) }
   approval
 }
@@ -183,4 +190,33 @@ pub fn Register.withdraw(edit self, applicant: Code, course: Code) fails Refusal
 
   @check_withdrawal(applicant, course)
   @admissions.remove(applicant)
+}
+
+// Fails if the applicant can't be moved. The refusals are in the order that README.md gives.
+pub fn Register.check_move(self, proposed: Transfer) -> Approval fails Refusal {
+  @check_withdrawal(proposed.applicant, proposed.from)
+
+  // If the grades differ, the admission that was put forward has been withdrawn since.
+  if @admission_of(proposed.applicant).results != proposed.results {
+    fail Refusal.not_admitted(proposed.applicant)
+  }
+
+  if proposed.to.code == proposed.from { fail Refusal.already_admitted(proposed.from) }
+  approval = proposed.approval else fail Refusal.not_qualified(proposed.to.code)
+  @check_places(proposed.to)
+  approval
+}
+
+pub fn Register.move(edit self, proposed: Transfer) -> Admission fails Refusal {
+  approval = @check_move(proposed)
+  moved = Admission {
+    course: proposed.to.code,
+    serial: @next_serial,
+    results: proposed.results,
+    used: used_grades(approval),
+  }
+
+  @admissions.put(proposed.applicant, moved)
+  @next_serial += 1
+  moved
 }

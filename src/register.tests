@@ -2,7 +2,7 @@ import server/saved_state { fake_tx, run_rules }
 import ./application { Application }
 import ./grade { Grade }
 import ./model
-import ./rules { Course, Places }
+import ./rules { Places }
 
 // The course asks for a credit in A, at one sitting.
 fn course(code: Code, places: Places? = none) -> Course {
@@ -93,4 +93,71 @@ test "the store refuses a change that edits an admission" {
   expect after.admissions.update("ADA", saved => { saved.results[0].grade = :a1 })
   run_rules(before, after, edit tx)
   expect tx.broken_rule is not none
+}
+
+// ## Moving
+
+fn Register.transfer(self, applicant: Code, from: Code, to: Course) -> Transfer {
+  Transfer(applicant, from, to, @admission_of(applicant).results)
+}
+
+test "a move frees the old place, keeps the grades and sittings, and joins the end of the list" {
+  var register = Register()
+  first = register.admit(candidate_for(course("X", 1), "ADA", [2025, 2024]))
+  _ = register.admit(candidate_for(course("Y"), "BAYO", [2023]))
+
+  moved = register.move(register.transfer("ADA", "X", course("Y", 2)))
+  expect register.admission_of("ADA") == moved and moved.results == first.results
+  expect register.admit(candidate_for(course("X", 1), "CHIDI", [2025])) fails :sitting_taken(
+    _,
+    "ADA",
+  )
+  expect register.admit(candidate_for(course("X", 1), "CHIDI", [2022])) succeeds
+
+  _ = register.admit(candidate_for(course("Y"), "ABU", [2021]))
+  expect register.admitted_to("Y") == ["BAYO", "ADA", "ABU"]
+}
+
+test "a move gets the first refusal that applies, and the applicant stays where they were" {
+  var register = Register()
+  first = register.admit(candidate_for(course("X"), "ADA", [2024]))
+  harder = Course { ..model.course_of(1, [(["A"], :a1)]), places: 0 }
+  (from, to, reason) = each(
+    ("Y", Course { ..harder, code: "Y" }, Refusal.not_admitted("ADA")),
+    ("X", Course { ..harder, code: "X" }, Refusal.already_admitted("X")),
+    ("X", Course { ..harder, code: "Y" }, Refusal.not_qualified("Y")),
+    ("X", course("Y", 0), Refusal.course_full("Y")),
+  )
+
+  expect register.move(register.transfer("ADA", from, to)) fails given and given == reason
+  expect register.admission_of("ADA") == first
+}
+
+test "a move is refused if its admission was withdrawn, even if there's a new one" {
+  var register = Register()
+  _ = register.admit(candidate_for(course("X"), "ADA", [2024]))
+  proposed = register.transfer("ADA", "X", course("Y"))
+  register.withdraw("ADA", "X")
+  expect register.move(proposed) fails :not_admitted("ADA")
+
+  _ = register.admit(candidate_for(course("X"), "ADA", [2025]))
+  expect register.move(proposed) fails :not_admitted("ADA")
+}
+
+test "the store lets an admission change only if it moves, and keeps its grades" {
+  var before = Register()
+  _ = before.admit(candidate_for(course("X"), "ADA", [2024]))
+
+  var after = copy before, tx = fake_tx("", Moment.epoch())
+  _ = after.move(before.transfer("ADA", "X", course("Y")))
+  (code, earned, is_allowed) =
+    each(("Y", Grade.c6, true), ("Y", Grade.a1, false), ("X", Grade.c6, false))
+
+  expect after.admissions.update("ADA", saved => {
+    saved.course = code
+    saved.results[0].grade = earned
+  })
+
+  run_rules(before, after, edit tx)
+  expect (tx.broken_rule is none) == is_allowed
 }
