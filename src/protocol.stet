@@ -27,6 +27,7 @@ pub type Request =
   | record(applicant: Code)
   | list(course: Code)
   | withdraw(applicant: Code, course: Code)
+  | move(applicant: Code, from: Code, to: Code)
   | recall(applicant: Code)
 
 // A line that spells no command still has a first word, which shows what it was meant to be.
@@ -54,6 +55,7 @@ pub table Verb | usage: Str                                | purpose: Str {
   record       | "RECORD applicant"                        | "show the grades that an admission used"
   register     | "REGISTER course"                         | "list a course's admissions"
   withdraw     | "WITHDRAW applicant course"               | "remove an admission, and its grades"
+  move         | "MOVE applicant old-course new-course"    | "move an admission, on its saved grades"
   recall       | "RECALL applicant"                        | "begin an applicant with their saved grades"
   help         | "HELP"                                    | "list the commands, examinations and subjects"
   quit         | "QUIT"                                    | "close the connection"
@@ -78,6 +80,7 @@ spec fn spells(words: [[u8]], command: Command) -> Bool {
     :register(:record(applicant)) => words == ["RECORD", applicant]
     :register(:list(course)) => words == ["REGISTER", course]
     :register(:withdraw(applicant, course)) => words == ["WITHDRAW", applicant, course]
+    :register(:move(applicant, from, to)) => words == ["MOVE", applicant, from, to]
     :register(:recall(applicant)) => words == ["RECALL", applicant]
     :help => words == ["HELP"]
     :quit => words == ["QUIT"]
@@ -155,6 +158,8 @@ fn parse(line: [u8]) -> Command fails Refusal {
     ["REGISTER", course] => :register(:list(parse_code(course)))
     ["WITHDRAW", applicant, course] =>
       :register(:withdraw(parse_code(applicant), parse_code(course)))
+    ["MOVE", applicant, from, to] =>
+      :register(:move(parse_code(applicant), parse_code(from), parse_code(to)))
     ["RECALL", applicant] => :register(:recall(parse_code(applicant)))
     ["HELP"] => :help
     ["QUIT"] => :quit

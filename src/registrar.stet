@@ -10,6 +10,7 @@ import ./registry { Registry }
 import ./replies
 import ./rules { Rules }
 import ./session { Session }
+import ./transfer { Transfer }
 import ./wording
 
 // `register` is as it was when the line arrived, so the registry checks a change again as it saves
@@ -49,6 +50,7 @@ pub fn run(edit dialogue: Session, rules: Rules, register: Register, request: Re
     :record(applicant) => replies.admission("RECORD", applicant, register.admission_of(applicant))
     :list(code) => list(rules, register, code)
     :withdraw(applicant, code) => withdraw(register, applicant, code)
+    :move(applicant, from, to) => move(rules, register, applicant, from, to)
     :recall(applicant) => {
       saved = register.admission_of(applicant)
       dialogue.recall(applicant, saved.results)
@@ -97,6 +99,22 @@ fn withdraw(register: Register, applicant: Code, code: Code) -> Text fails Refus
   register.check_withdrawal(applicant, code)
   match Registry.withdraw(applicant, code) {
     :withdrawn => replies.ok("WITHDRAWN {applicant} {code}")
+    :refused(reason) => fail reason
+    :timed_out | :canceled | :malformed => fail Refusal.not_saved
+  }
+}
+
+fn move(rules: Rules, register: Register, applicant: Code, from: Code, to: Code) -> Text {
+  register.check_withdrawal(applicant, from)
+  held = register.admission_of(applicant)
+  course = rules.course(to)
+
+  // Only a shutdown cancels the search.
+  proposed = cores.compute(() => Transfer(applicant, from, course, held.results))
+    else fail listener.EndReason.draining
+  _ = register.check_move(proposed)
+  match Registry.move(proposed) {
+    :moved(saved) => replies.moved(applicant, from, saved)
     :refused(reason) => fail reason
     :timed_out | :canceled | :malformed => fail Refusal.not_saved
   }

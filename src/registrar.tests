@@ -178,14 +178,14 @@ fn race_for_a_place_and_a_sitting() {
     == 19
 }
 
-fn without_microbiology() -> Text {
-  (before, rest) = sample_rules.cut_text(`"code": "MICROBIOLOGY",`)
-  after = rest?.cut_text(`"code": "AGRICULTURE",`).1 else panic("Agriculture comes next")
-  before + `"code": "AGRICULTURE",` + after
+fn without_course(course: Str) -> Text {
+  (before, rest) = sample_rules.cut_text("\"code\": \"{course}\",")
+  after = rest?.cut_text(`"code":`).1 else panic("another course comes next")
+  before + `"code":` + after
 }
 
 fn restart_under_new_rules() {
-  write_file("rules.json", with_places(without_microbiology(), "MEDICINE", 0))
+  write_file("rules.json", with_places(without_course("MICROBIOLOGY"), "MEDICINE", 0))
   start([])
   clerk = Clerk { name: "under-new-rules" }
   expect clerk.ask("RECORD ADA") == adas_record
@@ -203,16 +203,19 @@ fn restart_under_new_rules() {
   clerk.refuses("ADMIT MICROBIOLOGY", "UNKNOWN-COURSE")
 }
 
+// This leaves Ada in Agriculture, and one applicant each in Microbiology and Medicine.
+fn use_the_register() {
+  admit_ada()
+  admit_bayo_without_adas_sitting()
+  give_bayos_place_to_abu()
+  restart_after_a_kill()
+  recall_ada()
+  race_for_a_place_and_a_sitting()
+  restart_under_new_rules()
+}
+
 test "clerks share one register, which outlasts a kill and a change of rules" {
-  with_server(() => {
-    admit_ada()
-    admit_bayo_without_adas_sitting()
-    give_bayos_place_to_abu()
-    restart_after_a_kill()
-    recall_ada()
-    race_for_a_place_and_a_sitting()
-    restart_under_new_rules()
-  })
+  with_server(() => use_the_register())
 }
 
 test "a recalled grade in a subject or an examination that's gone fills nothing" {
@@ -224,6 +227,7 @@ test "a recalled grade in a subject or an examination that's gone fills nothing"
 
     clerk = Clerk { name: "a" }
     expect clerk.ask("RECORD ADA") == adas_record
+    clerk.refuses("MOVE ADA MICROBIOLOGY AGRICULTURE", "NOT-QUALIFIED AGRICULTURE")
     clerk.accepts(["RECALL ADA"])
     expect clerk.ask("READBACK") == adas_read_back
     clerk.accepts(["CONFIRM", "WITHDRAW ADA MICROBIOLOGY"])
@@ -253,6 +257,19 @@ test "ADMIT names the grades that CHECK does, when there's a choice of them" {
     course = each("AGRICULTURE", "ECONOMICS", "CIVIL-ENG")
     expect clerk.ask("ADMIT {course}")
       == clerk.ask("CHECK {course}").map(line => line.replace("OK QUALIFIED", "OK ADMITTED"))
+  })
+}
+
+test "MOVE names the grades that CHECK does, when there's a choice of them" {
+  with_server(() => {
+    clerk = Clerk { name: "a" }
+    clerk.enter_ada()
+    clerk.accepts(["GRADE ENGLISH B3 ECONOMICS C6 AGRIC A1 GEOGRAPHY C4"])
+    clerk.confirm()
+    clerk.accepts(["ADMIT MICROBIOLOGY"])
+    course = each("AGRICULTURE", "ECONOMICS", "CIVIL-ENG")
+    expect clerk.ask("MOVE ADA MICROBIOLOGY {course}") == clerk.ask("CHECK {course}")
+      .map(line => line.replace("OK QUALIFIED ADA", "OK MOVED ADA MICROBIOLOGY"))
   })
 }
 
@@ -326,6 +343,132 @@ test "the server says why it won't start, if its folder is in use or is a file" 
     second = scenarios.run_command("--listen 127.0.0.1:8091 --rules rules.json --data {folder}")
     expect second.exit_code == exit_code and second.stdout == ""
     expect second.stderr.contains("can't keep the register in {folder}: {reason}")
+  })
+}
+
+// ## Moving
+
+const adas_used_for_agriculture: List<Text> = [
+  "USED ENGLISH: ENGLISH C5 FROM WAEC 2024 111",
+  "USED MATHS: MATHS B3 FROM WAEC 2024 111",
+  "USED CHEMISTRY: CHEMISTRY C4 FROM WAEC 2024 111",
+  "USED LIFE-SCIENCE: BIOLOGY B2 FROM WAEC 2024 111",
+  "USED RELATED: PHYSICS C6 FROM NECO 2025 222",
+]
+
+const adas_agriculture_record: List<Text> =
+  adas_used_for_agriculture + ["OK RECORD ADA AGRICULTURE"]
+
+const adas_move: List<Text> = adas_used + ["OK MOVED ADA AGRICULTURE MICROBIOLOGY"]
+
+fn refuse_to_move_ada(clerk: Clerk) {
+  clerk.refuses("MOVE ADA MICROBIOLOGY", "USAGE")
+  clerk.refuses("MOVE ADA LAW NURSING", "NOT-ADMITTED ADA")
+  clerk.refuses("MOVE ADA AGRICULTURE NURSING", "UNKNOWN-COURSE")
+  clerk.refuses("MOVE ADA AGRICULTURE AGRICULTURE", "ALREADY-ADMITTED AGRICULTURE")
+  clerk.refuses("MOVE ADA AGRICULTURE MEDICINE", "NOT-QUALIFIED MEDICINE")
+  expect clerk.ask("RECORD ADA") == adas_agriculture_record
+}
+
+fn move_ada_with_no_current_applicant(clerk: Clerk) {
+  earlier = clerk.ask("REGISTER MICROBIOLOGY")[0]
+  expect clerk.ask("move ada agriculture microbiology") == adas_move
+  expect clerk.ask("RECORD ADA") == adas_record
+  expect clerk.ask("REGISTER MICROBIOLOGY")
+    == [earlier, "ADMITTED ADA", "OK REGISTER MICROBIOLOGY 2 OF 2"]
+  expect clerk.ask("REGISTER AGRICULTURE") == ["OK REGISTER AGRICULTURE 0"]
+  clerk.refuses("READBACK", "NO-APPLICANT")
+}
+
+fn give_adas_place_to_chidi(clerk: Clerk) {
+  clerk.enter("CHIDI", 444)
+  clerk.confirm()
+  clerk.accepts(["CHECK LAW"])
+  expect clerk.ask("MOVE ADA MICROBIOLOGY AGRICULTURE")
+    == adas_used_for_agriculture + ["OK MOVED ADA MICROBIOLOGY AGRICULTURE"]
+  clerk.accepts(["NEAREST"])
+  expect clerk.ask("ADMIT MICROBIOLOGY").last() == "OK ADMITTED CHIDI MICROBIOLOGY"
+}
+
+fn move_only_on_saved_grades(clerk: Clerk) {
+  clerk.accepts(["RECALL ADA"])
+  expect clerk.ask("READBACK") == adas_read_back
+  clerk.accepts(["SITTING NECO 2025 222", "GRADE LITERATURE A1 GOVERNMENT A1 HISTORY A1 CRS A1"])
+  clerk.confirm()
+  expect clerk.ask("CHECK LAW").last() == "OK QUALIFIED ADA LAW"
+  clerk.refuses("MOVE ADA AGRICULTURE LAW", "NOT-QUALIFIED LAW")
+
+  clerk.enter("DAYO", 111)
+  clerk.confirm()
+  clerk.refuses("ADMIT MEDICINE", "SITTING-TAKEN WAEC 2024 111 BY ADA")
+}
+
+// Each line is sent at the same time, by a clerk of its own. Returns the last line of each reply.
+fn send_at_once(lines: [Text]) -> List<Text> {
+  tasks.map_index(lines.size, i => Clerk { name: "at-once-{i}" }.ask(lines[i]).last() else "")
+}
+
+fn race_to_move_chidi(clerk: Clerk) {
+  courses = ["MEDICINE", "AGRICULTURE"]
+  outcomes = send_at_once(courses.map(course => "MOVE CHIDI MICROBIOLOGY {course}"))
+  winner = if outcomes[0].starts_with("OK ") { 0 } else { 1 }
+  expect outcomes[winner] == "OK MOVED CHIDI MICROBIOLOGY {courses[winner]}"
+  expect outcomes[1 - winner].starts_with("ERR NOT-ADMITTED CHIDI ")
+  expect clerk.ask("RECORD CHIDI").last() == "OK RECORD CHIDI {courses[winner]}"
+}
+
+fn move_ada_from_a_course_thats_gone(chidis_record: [Text]) {
+  kill()
+  write_file("rules.json", with_places(without_course("AGRICULTURE"), "MICROBIOLOGY", 2))
+  start([])
+  clerk = Clerk { name: "without-agriculture" }
+  expect clerk.ask("RECORD ADA") == adas_agriculture_record
+  expect clerk.ask("RECORD CHIDI") == chidis_record
+  clerk.refuses("MOVE ADA AGRICULTURE AGRICULTURE", "UNKNOWN-COURSE")
+  expect clerk.ask("MOVE ADA AGRICULTURE MICROBIOLOGY") == adas_move
+}
+
+test "clerks move applicants on their saved grades, and the moves outlast a kill" {
+  with_server(() => {
+    use_the_register()
+    write_file("rules.json", with_places(sample_rules, "MICROBIOLOGY", 2))
+    start([])
+
+    clerk = Clerk { name: "mover" }
+    refuse_to_move_ada(clerk)
+    move_ada_with_no_current_applicant(clerk)
+    give_adas_place_to_chidi(clerk)
+    move_only_on_saved_grades(clerk)
+    race_to_move_chidi(clerk)
+    move_ada_from_a_course_thats_gone(clerk.ask("RECORD CHIDI"))
+
+    start(without_data)
+    Clerk { name: "without-data" }.refuses("MOVE ADA MICROBIOLOGY LAW", "NO-REGISTER")
+  })
+}
+
+test "a MOVE to a full course is refused, and the applicant keeps their place" {
+  with_server(() => {
+    admit_ada()
+    admit_bayo_without_adas_sitting()
+    clerk = ready_clerk("a", "CHIDI", 444)
+    clerk.accepts(["ADMIT MEDICINE"])
+    clerk.refuses("MOVE CHIDI MEDICINE MICROBIOLOGY", "FULL MICROBIOLOGY")
+    expect clerk.ask("RECORD CHIDI").last() == "OK RECORD CHIDI MEDICINE"
+    clerk.accepts(["MOVE BAYO MICROBIOLOGY MEDICINE", "MOVE CHIDI MEDICINE MICROBIOLOGY"])
+  })
+}
+
+test "MOVE leaves a clerk's work alone, whether or not it's refused" {
+  with_server(() => {
+    clerk = ready_clerk("a", "BAYO", 333)
+    clerk.accepts(["ADMIT MEDICINE", "CHECK LAW", "MOVE BAYO MEDICINE AGRICULTURE"])
+    clerk.refuses("MOVE BAYO AGRICULTURE ECONOMICS", "NOT-QUALIFIED ECONOMICS")
+    clerk.refuses("MOVE BAYO AGRICULTURE", "USAGE")
+    clerk.refuses("MOVE BAYO AGRICULTURE L.W", "BAD-WORD")
+
+    expect clerk.ask("RESIT").last() is some(last) and last.starts_with("OK RESIT LAW ")
+    expect clerk.ask("GRADE CIVIC A1") == ["OK ADDED 1 TO WAEC 2024 333"]
   })
 }
 

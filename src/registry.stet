@@ -6,6 +6,7 @@ import ./candidate { Candidate }
 import ./names { Code }
 import ./refusal { Refusal }
 import ./register { Register }
+import ./transfer { Transfer }
 
 pub const database = saved_state.Database<Register>.new()
 
@@ -16,6 +17,7 @@ pub port Registry {
   // Each of these checks and saves as one step, so no other clerk can come between.
   admit(proposed: Candidate) within forever -> admitted(Admission) | refused(Refusal)
   withdraw(applicant: Code, course: Code) within forever -> withdrawn | refused(Refusal)
+  move(proposed: Transfer) within forever -> moved(Admission) | refused(Refusal)
 }
 
 // It has to be provided inside the open `database`.
@@ -53,6 +55,14 @@ pub InFolder is Registry {
 
     :withdrawn
   }
+
+  fn move(self, proposed: Transfer) -> Registry.move {
+    moved = database.change(rules.no_caller(), (register, _) => register.move(proposed)) catch e {
+      return :refused(if e is Refusal(reason) { reason } else { :not_saved })
+    }
+
+    :moved(moved)
+  }
 }
 
 pub data NoFolder {}
@@ -63,4 +73,6 @@ pub NoFolder is Registry {
   fn admit(self, _proposed: Candidate) -> Registry.admit { :refused(:no_register) }
 
   fn withdraw(self, _applicant: Code, _course: Code) -> Registry.withdraw { :refused(:no_register) }
+
+  fn move(self, _proposed: Transfer) -> Registry.move { :refused(:no_register) }
 }

@@ -79,8 +79,15 @@ pub fn qualified(applicant: Code, course: Course, approval: Approval) -> Text {
 pub fn admission(heading: Str, applicant: Code, saved: Admission) -> Text {
   claim result == wording.admission(heading, applicant, saved)
 
-  details = saved.used.map(each => "USED {each.requirement}: {each.filler}")
-  ok("{heading} {applicant} {saved.course}", details)
+  ok("{heading} {applicant} {saved.course}", used_lines(saved))
+}
+
+pub fn moved(applicant: Code, from: Code, saved: Admission) -> Text {
+  ok("MOVED {applicant} {from} {saved.course}", used_lines(saved))
+}
+
+fn used_lines(saved: Admission) -> List<Text> {
+  saved.used.map(each => "USED {each.requirement}: {each.filler}")
 }
 
 pub fn register(course: Code, admitted: [Code], places: Places?) -> Text {

@@ -140,7 +140,7 @@ spec fn is_carried_out(
     else return after is none
       and command is :courses
         | :rules(_)
-        | :register(:record(_) | :list(_) | :withdraw(_, _))
+        | :register(:record(_) | :list(_) | :withdraw(_, _) | :move(_, _, _))
         | :help
         | :quit
   now = after else return false

@@ -89,6 +89,7 @@ test "HELP lists what the clerk may type" {
   help = last_reply("help")
   expect help.starts_with("COMMAND APPLICANT number - ")
   expect help.contains("\nCOMMAND {each("ADMIT", "RECORD", "REGISTER", "WITHDRAW", "RECALL")} ")
+  expect help.contains("\nCOMMAND MOVE applicant old-course new-course - ")
   expect help.contains("\nEXAMS WAEC NECO NABTEB\nSUBJECTS ENGLISH MATHS ")
 }
 

@@ -68,7 +68,10 @@ pub fn handle_connection(edit connection: listener.Connection, rules: Rules) {
     // A bad line leaves the connection open, or a typing slip would lose the clerk's work. The
     // listener closes one that begins as HTTP, so a web page can't have a browser send commands.
     connection.send(answer(edit dialogue, rules, line))
-    if line is :command(:register(:admit(_) | :withdraw(_, _))) { connection.flush() }
+    if line is :command(:register(:admit(_) | :withdraw(_, _) | :move(_, _, _))) {
+      connection.flush()
+    }
+
     if line is :command(:quit) { return }
   }
 }
