@@ -524,17 +524,84 @@ test "whatever fails, an ADMIT or a WITHDRAW that got OK is never lost" {
   })
 }
 
+test "in any order, only one of two MOVEs and an ADMIT gets a last place" {
+  with_server(() => {
+    admit_ada()
+    ready_clerk("p", "P", 1).accepts(["ADMIT MEDICINE"])
+    ready_clerk("q", "Q", 2).accepts(["ADMIT MEDICINE"])
+    clerk = ready_clerk("at-once-0", "R", 3)
+    outcomes = simulate(only: [], () => send_at_once([
+      "ADMIT MICROBIOLOGY",
+      "MOVE P MEDICINE MICROBIOLOGY",
+      "MOVE Q MEDICINE MICROBIOLOGY",
+    ]))
+
+    expect outcomes.count(each => each.starts_with("OK ")) == 1
+    expect outcomes.count(each => each.starts_with("ERR FULL MICROBIOLOGY ")) == 2
+    expect clerk.ask("REGISTER MICROBIOLOGY").last() == "OK REGISTER MICROBIOLOGY 2 OF 2"
+    for (applicant, outcome) in [("P", outcomes[1]), ("Q", outcomes[2])] {
+      course = if outcome.starts_with("OK ") { "MICROBIOLOGY" } else { "MEDICINE" }
+      expect clerk.ask("RECORD {applicant}").last() == "OK RECORD {applicant} {course}"
+    }
+  })
+}
+
+test "in any order, only one clerk takes an applicant off a course" {
+  with_server(() => {
+    ready_clerk("a", "P", 1).accepts(["ADMIT MEDICINE"])
+    outcomes = simulate(only: [], () => send_at_once([
+      "MOVE P MEDICINE AGRICULTURE",
+      "MOVE P MEDICINE MICROBIOLOGY",
+      "WITHDRAW P MEDICINE",
+    ]))
+
+    expect outcomes.count(each => each.starts_with("ERR NOT-ADMITTED P ")) == 2
+    winner = outcomes.find_where(each => each.starts_with("OK ")) else panic("{outcomes}")
+    left = ["OK RECORD P AGRICULTURE", "OK RECORD P MICROBIOLOGY", "ERR NOT-ADMITTED P "][winner]
+    expect Clerk { name: "b" }.ask("RECORD P").last() is some(last) and last.starts_with(left)
+  })
+}
+
+test "whatever fails, a MOVE happens whole or not at all, and one that got OK is never lost" {
+  with_server(() => {
+    admit_ada()
+    mover = Clerk { name: "a" }
+    reply = simulate(() => mover.ask("MOVE ADA MICROBIOLOGY AGRICULTURE").last() else "")
+    if reply.starts_with("ERR ") { expect reply == not_saved }
+
+    // A later save mustn't be built on one that failed.
+    ready_clerk("b", "CHIDI", 444).accepts(["ADMIT MEDICINE"])
+    power_loss()
+    start([])
+
+    reader = Clerk { name: "c" }
+    record = reader.ask("RECORD ADA")
+    has_moved = reply.starts_with("OK ") or record != adas_record
+    if has_moved { expect record == adas_agriculture_record }
+    expect reader.ask("REGISTER AGRICULTURE").has("ADMITTED ADA") == has_moved
+    expect reader.ask("REGISTER MICROBIOLOGY").has("ADMITTED ADA") == not has_moved
+    reader.accepts(["RECALL ADA"])
+    expect reader.ask("READBACK") == adas_read_back
+  })
+}
+
 const not_saved = "ERR NOT-SAVED that may not have been saved, so look with RECORD"
 
 test "after a save that may have failed, RECORD shows what a restart would" {
   with_server(() => {
     admit_ada()
     clerk = ready_clerk("a", "BAYO", 333)
-    (line, applicant) = each(("ADMIT MEDICINE", "BAYO"), ("WITHDRAW ADA MICROBIOLOGY", "ADA"))
+    (line, applicant) = each(
+      ("ADMIT MEDICINE", "BAYO"),
+      ("WITHDRAW ADA MICROBIOLOGY", "ADA"),
+      ("MOVE ADA MICROBIOLOGY AGRICULTURE", "ADA"),
+    )
+
     set_disk_fault(each(DiskFault.full, DiskFault.error))
     expect clerk.ask(line) == [not_saved]
     clerk.refuses("ADMIT LAW", "NOT-QUALIFIED LAW")
     clerk.refuses("WITHDRAW ADA LAW", "NOT-ADMITTED ADA")
+    clerk.refuses("MOVE ADA MICROBIOLOGY LAW", "NOT-QUALIFIED LAW")
     seen = clerk.ask("RECORD {applicant}")
 
     set_disk_fault(:ok)
@@ -549,6 +616,15 @@ test "the OK for a save doesn't wait for the lines that were sent after it" {
     clerk = ready_clerk("a", "BAYO", 333)
     set_disk_fault(:slow(2s))
     expect clerk.ask("ADMIT MEDICINE\nWITHDRAW BAYO MEDICINE").last() == "OK ADMITTED BAYO MEDICINE"
+  })
+}
+
+test "nor does the OK for a MOVE" {
+  with_server(() => {
+    admit_ada()
+    set_disk_fault(:slow(2s))
+    lines = "MOVE ADA MICROBIOLOGY AGRICULTURE\nWITHDRAW ADA AGRICULTURE"
+    expect Clerk { name: "ada's" }.ask(lines).last() == "OK MOVED ADA MICROBIOLOGY AGRICULTURE"
   })
 }
 
