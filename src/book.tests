@@ -31,6 +31,13 @@ pub fn Book.refusal(self, applicant: Code, course: Course, grades: List<Result>)
   none
 }
 
+// A MOVE counts as a WITHDRAW and an ADMIT. It passes if the ADMIT would, once the entry is out.
+pub fn Book.refusal_to_move(self, held: Entry, course: Course) -> Text? {
+  if held.course == course.code { return "ALREADY-ADMITTED {course.code}" }
+  rest = Book { entries: @entries.filter(each => each.applicant != held.applicant) }
+  rest.refusal(held.applicant, course, held.grades)
+}
+
 // The reply to REGISTER, or none if it's refused.
 pub fn Book.listing(self, code: Code, courses: [Course]) -> List<Text>? {
   lines = @entries.filter(each => each.course == code).map(each => "ADMITTED {each.applicant}")

@@ -34,7 +34,8 @@ pub fn play(edit rng: Rng, courses: [Course], send: fn(Str) -> Text) -> List<Tex
   outcomes
 }
 
-// The same for two new clerks, who take turns with one register.
+// The same for two new clerks, who take turns with one register. MOVE shares its refusals with
+// other commands, so its outcomes are marked.
 pub fn play_together(
   edit rng: Rng,
   edit shared: Book?,
@@ -42,11 +43,12 @@ pub fn play_together(
   send: fn(Int, Str) -> Text,
 ) -> List<Text> {
   var desks = [Desk {}, Desk {}], outcomes = List<Text>()
-  for _ in 0..25 {
+  for _ in 0..30 {
     clerk = rng.below(2)
     for step in drawn.register_steps(edit rng) {
       typed = step.typed(edit rng)
-      outcomes.push(desks[clerk].judge(edit shared, courses, step, typed, send(clerk, typed)))
+      outcome = desks[clerk].judge(edit shared, courses, step, typed, send(clerk, typed))
+      outcomes.push(if step is :request(:move(_, _, _)) { "MOVE: {outcome}" } else { outcome })
     }
   }
 
@@ -192,6 +194,17 @@ fn Desk.follow_request(
       if kept.entry(applicant)?.course != code { fail refused("NOT-ADMITTED {applicant}") }
       kept.entries.retain(each => each.applicant != applicant)
       expect lines == ["OK WITHDRAWN {applicant} {code}"]
+    }
+    :move(applicant, from, to) => {
+      held = kept.entry(applicant) else fail refused("NOT-ADMITTED {applicant}")
+      if held.course != from { fail refused("NOT-ADMITTED {applicant}") }
+      course = courses.first_where(course => course.code == to) else fail refused("UNKNOWN-COURSE")
+      if kept.refusal_to_move(held, course) is some(words) { fail refused(words) }
+      expect lines.last() == "OK MOVED {applicant} {from} {to}"
+      used_lines = copy lines[..lines.size - 1]
+      judge.approval(used_lines, course, held.grades)
+      kept.entries.retain(each => each.applicant != applicant)
+      kept.entries.push(Entry { applicant, course: to, grades: held.grades, used_lines })
     }
     :recall(applicant) => {
       held = kept.entry(applicant) else fail refused("NOT-ADMITTED {applicant}")

@@ -97,12 +97,18 @@ pub type Step =
   | request(Request)
   | slip(line: Text, refusal: Text)
 
-pub type Request = admit(Code) | record(Code) | register(Code) | withdraw(Code, Code) | recall(Code)
+pub type Request =
+  | admit(Code)
+  | record(Code)
+  | register(Code)
+  | withdraw(Code, Code)
+  | move(Code, Code, Code)
+  | recall(Code)
 
 pub const commands: List<Text> = [
   "APPLICANT", "SITTING", "GRADE", "REMOVE", "DROP", "READBACK", "CONFIRM",
   "CHECK", "NEAREST", "RESIT", "COURSES", "RULES", "HELP", "QUIT",
-  "ADMIT", "RECORD", "REGISTER", "WITHDRAW", "RECALL",
+  "ADMIT", "RECORD", "REGISTER", "WITHDRAW", "MOVE", "RECALL",
 ]
 
 const slips: List<(Text, Text)> = [
@@ -171,15 +177,24 @@ const applicants: List<Code> = ["ADA", "BAYO", "CHIDI", "DAYO"]
 // A run of steps for a clerk who shares a register.
 pub fn register_steps(edit rng: Rng) -> List<Step> {
   applicant = one_of(edit rng, applicants)
-  admit = Step.request(:admit(one_of(edit rng, course_codes)))
+  wanted = one_of(edit rng, course_codes)
+  admit = Step.request(:admit(wanted))
   passes = Step.grade(model.subjects.map(subject => (subject, one_of(edit rng, Grade.all[..4]))))
-  match rng.below(10) {
+  match rng.below(12) {
     0 | 1 => [:applicant(applicant), sitting(edit rng), passes, :read_back, :confirm, admit]
     2 => [:request(:recall(applicant)), any_step(edit rng), :read_back, :confirm, admit]
     3 => [sitting(edit rng), grades(edit rng), :read_back, :confirm, admit]
     4 => [check(edit rng), request(edit rng), :nearest]
     5 => unnoticed_slip(edit rng)
     6 => course_codes.map(code => :request(:withdraw(applicant, code)))
+    7 | 8 => {
+      // Whoever is admitted, and wherever, is put forward for one course.
+      moves = applicants.flat_map(each => {
+        course_codes.map(from => Step.request(:move(each, from, wanted)))
+      })
+
+      moves + [:request(:register(wanted)), :request(:record(applicant))]
+    }
     else => [request(edit rng), any_step(edit rng)]
   }
 }
@@ -192,6 +207,7 @@ fn request(edit rng: Rng) -> Step {
     :record(applicant),
     :register(code),
     :withdraw(applicant, code),
+    :move(applicant, one_of(edit rng, course_codes), code),
     :recall(applicant),
   ]
 
@@ -244,6 +260,7 @@ pub fn Step.typed(self, edit rng: Rng) -> Text {
     :request(:record(applicant)) => "RECORD {applicant}"
     :request(:register(code)) => "REGISTER {code}"
     :request(:withdraw(applicant, code)) => "WITHDRAW {applicant} {code}"
+    :request(:move(applicant, from, to)) => "MOVE {applicant} {from} {to}"
     :request(:recall(applicant)) => "RECALL {applicant}"
     :slip(mistyped, _) => mistyped
   }

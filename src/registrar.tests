@@ -672,5 +672,10 @@ test "those dialogues reach each of the register's replies" {
     for wanted in accepted.map(word => "OK {word}") + refused.map(word => "ERR {word}") {
       expect outcomes.count(outcome => outcome == wanted) >= 10
     }
+
+    unmoved = ["NOT-ADMITTED", "UNKNOWN-COURSE", "ALREADY-ADMITTED", "NOT-QUALIFIED", "FULL"]
+    for wanted in unmoved.map(word => "MOVE: ERR {word}") + ["MOVE: OK MOVED"] {
+      expect outcomes.count(outcome => outcome == wanted) >= 10
+    }
   })
 }
