@@ -9,6 +9,7 @@ import tasks
 const rules = """
   \{"university": "Full", "exam_groups": [["WAEC"]], "subjects": ["A"], "courses": [
     \{"code": "OPEN", "name": "Open", "routes": [\{"max_sittings": 1, "compulsory": \{"A": "C6"\}\}]\},
+    \{"code": "NEW", "name": "New", "routes": [\{"max_sittings": 1, "compulsory": \{"A": "C6"\}\}]\},
     \{"code": "SHUT", "name": "Shut", "places": 0,
       "routes": [\{"max_sittings": 1, "compulsory": \{"A": "C6"\}\}]\}
   ]\}
@@ -38,7 +39,16 @@ fn main() {
   expect_count(talk(port, admission("ADA", "OPEN")), "\nERR REGISTER-FULL ", 1)
   expect_count(talk(port, "WITHDRAW P0-0 OPEN\n"), "\nOK WITHDRAWN ", 1)
   expect_count(talk(port, admission("ADA", "OPEN")), "\nOK ADMITTED ADA OPEN\r\n", 1)
-  if exec.stop(second, :term, 30s) is not :exited(0) { panic("the server didn't stop cleanly") }
+
+  // The register is full again, which doesn't stop a move.
+  expect_count(talk(port, "MOVE ADA OPEN SHUT\n"), "\nERR FULL SHUT ", 1)
+  expect_count(talk(port, "MOVE ADA OPEN NEW\n"), "\nOK MOVED ADA OPEN NEW\r\n", 1)
+  _ = exec.stop(second, :kill, 10s)
+
+  third = start_server(port)
+  expect_count(talk(port, "REGISTER NEW\n"), "\nADMITTED ADA\r\nOK REGISTER NEW 1\r\n", 1)
+  expect_count(talk(port, "REGISTER OPEN\n"), "\nOK REGISTER OPEN 99999\r\n", 1)
+  if exec.stop(third, :term, 30s) is not :exited(0) { panic("the server didn't stop cleanly") }
 }
 
 fn admission(applicant: Str, course: Str) -> Text {
