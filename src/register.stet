@@ -82,6 +82,10 @@ spec fn Register.places_taken(self, course: Code) -> Int {
   @admissions.rows_with(it => it.course, course).size()
 }
 
+spec fn Register.has_place_on(self, course: Course) -> Bool {
+  if course.places is some(places) { @places_taken(course.code) < places }
+}
+
 spec fn Register.may_admit(self, proposed: Candidate) -> Bool {
   confirmed = proposed.entry.entered()
   @saved_for(proposed.entry.applicant) is none
@@ -89,8 +93,18 @@ spec fn Register.may_admit(self, proposed: Candidate) -> Bool {
     and (every holder: Code {
       every each in confirmed { not @holds(holder, each.sitting) }
     })
-    and (if proposed.course.places is some(places) { @places_taken(proposed.course.code) < places })
+    and @has_place_on(proposed.course)
     and @admissions.size() < 100_000
+}
+
+// The size of the register doesn't matter, since a move adds nothing to it.
+spec fn Register.may_move(self, proposed: Transfer) -> Bool {
+  @saved_for(proposed.applicant) is some(saved)
+    and saved.course == proposed.from
+    and saved.results == proposed.results
+    and saved.course != proposed.to.code
+    and eligibility.qualifies(proposed.to, saved.results)
+    and @has_place_on(proposed.to)
 }
 
 // ## Reading and changing it
@@ -122,6 +136,9 @@ fn Register.holder_of(self, sitting: Sitting) -> Code? {
 }
 
 fn Register.check_places(self, course: Course) fails Refusal {
+  require @admissions.size() < 1 << 50  // The store counts no higher, and no register comes near.
+  claim succeeds == @has_place_on(course)
+
   taken = @admissions.count_by(it => it.course, course.code)
   if course.places is some(places) and taken >= places { fail Refusal.course_full(course.code) }
 }
@@ -194,6 +211,9 @@ pub fn Register.withdraw(edit self, applicant: Code, course: Code) fails Refusal
 
 // Fails if the applicant can't be moved. The refusals are in the order that README.md gives.
 pub fn Register.check_move(self, proposed: Transfer) -> Approval fails Refusal {
+  claim succeeds == @may_move(proposed)
+  claim if succeeds { proposed.approval == result }
+
   @check_withdrawal(proposed.applicant, proposed.from)
 
   // If the grades differ, the admission that was put forward has been withdrawn since.
@@ -208,6 +228,27 @@ pub fn Register.check_move(self, proposed: Transfer) -> Approval fails Refusal {
 }
 
 pub fn Register.move(edit self, proposed: Transfer) -> Admission fails Refusal {
+  claim succeeds == (old self).may_move(proposed)
+  claim if fails { identical(self, old self) }
+  claim if succeeds {
+    (old self).saved_for(proposed.applicant) is some(left)
+      and result.is_approved(proposed.to, left.results)
+      and @saved_for(proposed.applicant) == result
+      and @admissions.differs_only_at(old @admissions, proposed.applicant)
+  }
+
+  // The harm that mustn't happen: someone who loses their admission or has their grades changed, a
+  // course that's over its places, or a certificate used twice.
+  claim every anyone: Code {
+    @saved_for(anyone)?.results == (old self).saved_for(anyone)?.results
+  }
+
+  claim if succeeds and proposed.to.places is some(places) {
+    @places_taken(proposed.to.code) <= places
+  }
+
+  claim if (old self).shares_no_sitting() { @shares_no_sitting() }
+
   approval = @check_move(proposed)
   moved = Admission {
     course: proposed.to.code,

@@ -41,9 +41,14 @@ pub fn run(edit dialogue: Session, rules: Rules, register: Register, request: Re
   }
 
   claim before Registry.withdraw(applicant, code) { request == :withdraw(applicant, code) }
+  claim before Registry.move(proposed) {
+    request == :move(proposed.applicant, proposed.from, proposed.to.code)
+      and rules.courses.has(proposed.to)
+  }
 
   claim if succeeds and request is :admit(_) { admit returned result }
   claim if succeeds and request is :withdraw(_, _) { withdraw returned result }
+  claim if succeeds and request is :move(_, _, _) { move returned result }
 
   match request {
     :admit(code) => admit(dialogue, rules, register, code)
@@ -105,6 +110,12 @@ fn withdraw(register: Register, applicant: Code, code: Code) -> Text fails Refus
 }
 
 fn move(rules: Rules, register: Register, applicant: Code, from: Code, to: Code) -> Text {
+  claim if succeeds {
+    any Registry.move(_) returned outcome {
+      outcome is :moved(saved) and result == wording.moved(applicant, from, saved)
+    }
+  }
+
   register.check_withdrawal(applicant, from)
   held = register.admission_of(applicant)
   course = rules.course(to)

@@ -57,6 +57,12 @@ pub InFolder is Registry {
   }
 
   fn move(self, proposed: Transfer) -> Registry.move {
+    claim before Register.move(_, given) { identical(given, proposed) }
+    claim if result is :moved(saved) {
+      saved_state.Database<Register>.change<Admission> returned saved
+        and Register.move returned saved
+    }
+
     moved = database.change(rules.no_caller(), (register, _) => register.move(proposed)) catch e {
       return :refused(if e is Refusal(reason) { reason } else { :not_saved })
     }

@@ -83,6 +83,8 @@ pub fn admission(heading: Str, applicant: Code, saved: Admission) -> Text {
 }
 
 pub fn moved(applicant: Code, from: Code, saved: Admission) -> Text {
+  claim result == wording.moved(applicant, from, saved)
+
   ok("MOVED {applicant} {from} {saved.course}", used_lines(saved))
 }
 

@@ -37,9 +37,17 @@ pub spec fn used_lines(approval: Approval, count: Int) -> [[u8]] {
 }
 
 pub spec fn admission(heading: [u8], applicant: Code, saved: Admission) -> [u8] {
-  ok(heading + " " + applicant + " " + saved.course, saved.used.map(each => {
+  ok(heading + " " + applicant + " " + saved.course, saved_lines(saved))
+}
+
+pub spec fn moved(applicant: Code, from: Code, saved: Admission) -> [u8] {
+  ok("MOVED " + applicant + " " + from + " " + saved.course, saved_lines(saved))
+}
+
+spec fn saved_lines(saved: Admission) -> [[u8]] {
+  saved.used.map(each => {
     "USED " + each.requirement + ": " + graded(each.filler) + " FROM " + named(each.filler.sitting)
-  }))
+  })
 }
 
 pub spec fn not_qualified(applicant: Code, course: Code, gap: Shortfall, others: [Code]) -> [u8] {
