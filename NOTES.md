@@ -14,7 +14,7 @@
 8. No refused line, other than an APPLICANT, loses a grade or a confirmation.
 9. No applicant has two admissions, no sitting is saved under two applicants, and no ADMIT takes a course past its places, even when clerks send at once.
 10. Every admission was approved on that applicant's confirmed grades, and its record never changes until it's withdrawn.
-11. An ADMIT or WITHDRAW that got OK is never lost, even if the server is killed.
+11. An ADMIT, WITHDRAW or MOVE that got OK is never lost, even if the server is killed.
 12. A MOVE happens whole or not at all, even if the server is killed, so it never leaves the applicant without an admission.
 13. A MOVE never changes anyone's saved grades.
 
