@@ -405,6 +405,8 @@ fn move_only_on_saved_grades(clerk: Clerk) {
 
 // Each line is sent at the same time, by a clerk of its own. Returns the last line of each reply.
 fn send_at_once(lines: [Text]) -> List<Text> {
+  // The greetings are read first, or `ask` could take one for the whole of a slow reply.
+  for i in 0..lines.size { _ = write_bytes("at-once-{i}", "", 1s) }
   tasks.map_index(lines.size, i => Clerk { name: "at-once-{i}" }.ask(lines[i]).last() else "")
 }
 
@@ -565,7 +567,7 @@ test "in any order, only one clerk takes an applicant off a course" {
 test "whatever fails, a MOVE happens whole or not at all, and one that got OK is never lost" {
   with_server(() => {
     admit_ada()
-    mover = Clerk { name: "a" }
+    mover = Clerk { name: "ada's" }
     reply = simulate(() => mover.ask("MOVE ADA MICROBIOLOGY AGRICULTURE").last() else "")
     if reply.starts_with("ERR ") { expect reply == not_saved }
 
