@@ -49,7 +49,9 @@ fn Clerk.refuses(self, line: Str, words: Str) {
 
 fn Clerk.confirm(self) { @accepts(["READBACK", "CONFIRM"]) }
 
-fn Clerk.enter(self, applicant: Str, number: Int) {
+fn Clerk.enter(self, applicant: Str, number: Int) { @enter_spelled(applicant, "{number}") }
+
+fn Clerk.enter_spelled(self, applicant: Str, number: Str) {
   @accepts(["APPLICANT {applicant}", "SITTING WAEC 2024 {number}"])
   @accepts(["GRADE ENGLISH C6 MATHS C6 PHYSICS C6 CHEMISTRY C6 BIOLOGY C6"])
 }
@@ -430,20 +432,24 @@ fn move_ada_from_a_course_thats_gone(chidis_record: [Text]) {
   expect clerk.ask("MOVE ADA AGRICULTURE MICROBIOLOGY") == adas_move
 }
 
+// This leaves Ada in Microbiology.
+fn use_the_register_and_move() {
+  use_the_register()
+  write_file("rules.json", with_places(sample_rules, "MICROBIOLOGY", 2))
+  start([])
+
+  clerk = Clerk { name: "mover" }
+  refuse_to_move_ada(clerk)
+  move_ada_with_no_current_applicant(clerk)
+  give_adas_place_to_chidi(clerk)
+  move_only_on_saved_grades(clerk)
+  race_to_move_chidi(clerk)
+  move_ada_from_a_course_thats_gone(clerk.ask("RECORD CHIDI"))
+}
+
 test "clerks move applicants on their saved grades, and the moves outlast a kill" {
   with_server(() => {
-    use_the_register()
-    write_file("rules.json", with_places(sample_rules, "MICROBIOLOGY", 2))
-    start([])
-
-    clerk = Clerk { name: "mover" }
-    refuse_to_move_ada(clerk)
-    move_ada_with_no_current_applicant(clerk)
-    give_adas_place_to_chidi(clerk)
-    move_only_on_saved_grades(clerk)
-    race_to_move_chidi(clerk)
-    move_ada_from_a_course_thats_gone(clerk.ask("RECORD CHIDI"))
-
+    use_the_register_and_move()
     start(without_data)
     Clerk { name: "without-data" }.refuses("MOVE ADA MICROBIOLOGY LAW", "NO-REGISTER")
   })
@@ -474,6 +480,121 @@ test "MOVE leaves a clerk's work alone, whether or not it's refused" {
   })
 }
 
+// ## One number, spelled in several ways
+
+fn Clerk.prepare(self, applicant: Str, number: Str) {
+  @enter_spelled(applicant, number)
+  @confirm()
+}
+
+fn taken(sitting: Str, holder: Str) -> Text {
+  "ERR SITTING-TAKEN {sitting} BY {holder} who was admitted with it"
+}
+
+// The USED lines of an applicant who has only the grades that `enter` gives.
+fn used_from(sitting: Str) -> List<Text> {
+  ["ENGLISH", "MATHS", "PHYSICS", "CHEMISTRY", "BIOLOGY"].map(
+    subject => "USED {subject}: {subject} C6 FROM {sitting}"
+  )
+}
+
+fn refuse_efes_number_to_femi(clerk: Clerk) {
+  clerk.prepare("EFE", "4250101001")
+  clerk.accepts(["ADMIT MEDICINE"])
+  for number in ["4250101/001", "4250101-001", "04250101001", "0-0/4250101-001"] {
+    clerk.prepare("FEMI", number)
+    expect clerk.ask("CHECK MEDICINE").last() == "OK QUALIFIED FEMI MEDICINE"
+    expect clerk.ask("ADMIT MEDICINE") == [taken("WAEC 2024 {number}", "EFE")]
+  }
+
+  for (applicant, number) in [("FEMI", "42501010010"), ("GOZIE", "425010101")] {
+    clerk.prepare(applicant, number)
+    clerk.accepts(["ADMIT MEDICINE"])
+  }
+}
+
+fn refuse_adas_number_to_hauwa(clerk: Clerk) {
+  clerk.prepare("HAUWA", "0111")
+  expect clerk.ask("ADMIT MEDICINE") == [taken("WAEC 2024 0111", "ADA")]
+  clerk.accepts(["APPLICANT HAUWA", "SITTING WAEC 2023 0111"])
+  clerk.accepts(["GRADE ENGLISH C6 MATHS C6 PHYSICS C6 CHEMISTRY C6 BIOLOGY C6"])
+  clerk.confirm()
+  clerk.accepts(["ADMIT MEDICINE"])
+  expect clerk.ask("RECORD HAUWA") == used_from("WAEC 2023 0111") + ["OK RECORD HAUWA MEDICINE"]
+}
+
+fn admit_ife_on_two_spellings(clerk: Clerk) {
+  clerk.enter("IFE", 777)
+  clerk.accepts(["SITTING WAEC 2024 0777", "GRADE CIVIC C6"])
+  expect clerk.ask("READBACK").filter(line => line.starts_with("SITTING "))
+    == ["SITTING WAEC 2024 0777", "SITTING WAEC 2024 777"]
+  clerk.accepts(["CONFIRM", "ADMIT MEDICINE"])
+}
+
+fn race_jide_against_kemi() {
+  entries = [("JIDE", "88/8"), ("KEMI", "0888")]
+  clerks = entries.map(entry => Clerk { name: entry.0 })
+  for i, (applicant, number) in entries { clerks[i].prepare(applicant, number) }
+  (winner, others) = sole_winner(all_send(clerks, "ADMIT MEDICINE"))
+  loser = if winner == "JIDE" { 1 } else { 0 }
+  expect others == [taken("WAEC 2024 {entries[loser].1}", winner)]
+  clerks[loser].accepts(["WITHDRAW {winner} MEDICINE", "ADMIT MEDICINE"])
+}
+
+test "a certificate wins one place, however its number is spelled" {
+  with_server(() => {
+    use_the_register_and_move()
+    write_file("rules.json", sample_rules)
+    start([])
+    refuse_efes_number_to_femi(Clerk { name: "speller" })
+
+    kill()
+    start([])
+    clerk = Clerk { name: "restarted-speller" }
+    refuse_adas_number_to_hauwa(clerk)
+    admit_ife_on_two_spellings(clerk)
+    race_jide_against_kemi()
+  })
+}
+
+test "two spellings under one applicant are both held after a MOVE, and freed by a WITHDRAW" {
+  with_server(() => {
+    clerk = Clerk { name: "a" }
+    admit_ife_on_two_spellings(clerk)
+    clerk.accepts(["MOVE IFE MEDICINE AGRICULTURE"])
+    clerk.prepare("JIDE", "7-77")
+    expect clerk.ask("ADMIT MEDICINE") == [taken("WAEC 2024 7-77", "IFE")]
+    clerk.accepts(["WITHDRAW IFE AGRICULTURE", "ADMIT MEDICINE"])
+  })
+}
+
+// This was saved by a build that compared numbers as they're typed. It admitted Musa on 600, and
+// then Ngozi on 0600, both to Medicine.
+const old_register = embed "../test/old_register/"
+
+test "admissions that already share a sitting stand, and hold it until all are withdrawn" {
+  with_server(() => {
+    for (name, contents) in old_register { write_file("old/{name}", contents) }
+    start(without_data + ["--data", "old"])
+    clerk = Clerk { name: "a" }
+    expect clerk.ask("REGISTER MEDICINE")
+      == ["ADMITTED MUSA", "ADMITTED NGOZI", "OK REGISTER MEDICINE 2"]
+    for (applicant, number) in [("MUSA", "600"), ("NGOZI", "0600")] {
+      expect clerk.ask("RECORD {applicant}")
+        == used_from("WAEC 2024 {number}") + ["OK RECORD {applicant} MEDICINE"]
+    }
+
+    expect clerk.ask("MOVE NGOZI MEDICINE MICROBIOLOGY")
+      == used_from("WAEC 2024 0600") + ["OK MOVED NGOZI MEDICINE MICROBIOLOGY"]
+    clerk.prepare("OBI", "6-00")
+    expect clerk.ask("ADMIT MEDICINE") is [reply]
+      and ["MUSA", "NGOZI"].any(holder => reply == taken("WAEC 2024 6-00", holder))
+    clerk.accepts(["WITHDRAW MUSA MEDICINE"])
+    expect clerk.ask("ADMIT MEDICINE") == [taken("WAEC 2024 6-00", "NGOZI")]
+    clerk.accepts(["WITHDRAW NGOZI MICROBIOLOGY", "ADMIT MEDICINE"])
+  })
+}
+
 // ## Races and failures
 
 fn ready_clerk(name: Str, applicant: Str, number: Int) -> Clerk {
@@ -497,6 +618,21 @@ test "in any order, only one clerk gets an applicant, a sitting or a last place"
     expect others.count(each => each.starts_with("ERR {refusal} ")) == 2
     expect clerks[0].ask("REGISTER {course}").filter(line => line != "ADMITTED ADA") is [only, _]
       and only == "ADMITTED {winner}"
+  })
+}
+
+test "in any order, only one clerk gets a sitting that each spells differently" {
+  with_server(() => {
+    numbers = ["88/8", "0888", "8-88"]
+    clerks = numbers.map(number => Clerk { name: number })
+    for i, clerk in clerks { clerk.prepare("P{i}", numbers[i]) }
+    outcomes = simulate(only: [], () => all_send(clerks, "ADMIT MEDICINE"))
+    (winner, _) = sole_winner(outcomes)
+    for i, outcome in outcomes {
+      if winner != "P{i}" { expect outcome == taken("WAEC 2024 {numbers[i]}", winner) }
+    }
+
+    expect clerks[0].ask("REGISTER MEDICINE") == ["ADMITTED {winner}", "OK REGISTER MEDICINE 1"]
   })
 }
 

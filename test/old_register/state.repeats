@@ -1,0 +1,1 @@
+Rü V@¼{Rp»wÀÏ‘"t4ãÿÕãVíwÂªè”ç}Öå
