@@ -2,7 +2,7 @@
 // it calls none of the program's functions.
 import ./model
 import ./names { Code }
-import ./results { Result }
+import ./results { Result, Sitting }
 import ./rules { Course }
 
 pub data Entry { applicant: Code, course: Code, grades: List<Result>, used_lines: List<Text> }
@@ -14,13 +14,20 @@ pub fn Book.entry(self, applicant: Code) -> Entry? {
   @entries.first_where(each => each.applicant == applicant)
 }
 
+// Zeros at the front make no difference, so both numbers are filled out to the longest there is.
+fn is_same(one: Sitting, other: Sitting) -> Bool {
+  numbers =
+    [one, other].map(each => each.number.replace("-", "").replace("/", "").pad_start(32, '0'))
+  one.exam == other.exam and one.year == other.year and numbers[0] == numbers[1]
+}
+
 // `grades` are in read-back order.
 pub fn Book.refusal(self, applicant: Code, course: Course, grades: List<Result>) -> Text? {
   if @entry(applicant) is some(held) { return "ALREADY-ADMITTED {held.course}" }
   if not model.qualifies(course, grades) { return "NOT-QUALIFIED {course.code}" }
   for grade in grades {
     for other in @entries {
-      if other.grades.any(each => each.sitting == grade.sitting) {
+      if other.grades.any(each => is_same(each.sitting, grade.sitting)) {
         return "SITTING-TAKEN {model.named(grade.sitting)} BY {other.applicant}"
       }
     }

@@ -228,10 +228,19 @@ fn slip(edit rng: Rng) -> Step {
 
 fn check(edit rng: Rng) -> Step { :check(one_of(edit rng, course_codes + ["MAGIC"])) }
 
-// Two sittings often differ in just one part.
+// Each row is one number, spelled in several ways.
+const numbers: List<List<Code>> = [
+  ["1", "01", "0-0/1", "1-"],
+  ["10", "1/0", "-010"],
+  ["N/2", "N2", "0N-2"],
+  ["0", "00", "/"],
+]
+
+// Two sittings often differ in just one part, or just in how the number is spelled.
 fn sitting(edit rng: Rng) -> Step {
   exam = one_of(edit rng, model.exams)
-  :sitting(Sitting { year: 2023 + rng.below(2), exam, number: one_of(edit rng, ["1", "N/2"]) })
+  spellings = one_of(edit rng, numbers)
+  :sitting(Sitting { year: 2023 + rng.below(2), exam, number: one_of(edit rng, spellings) })
 }
 
 fn grades(edit rng: Rng) -> Step {

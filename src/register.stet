@@ -30,7 +30,7 @@ pub Register is saved_state.Stored {
     kept_is_fixed = tx.keeps_rule("an admission only changes by moving, with its grades", is_fixed)
     proved require kept_is_fixed
     if not tx.skips_proof {
-      proved require if before.shares_no_sitting() { after.shares_no_sitting() }
+      proved require after.shares_nothing_new(before)
     }
   }
 }
@@ -72,9 +72,22 @@ spec fn Register.holds(self, applicant: Code, sitting: Sitting) -> Bool {
   @saved_for(applicant) is some(saved) and has_sat(saved.results, sitting)
 }
 
-spec fn Register.shares_no_sitting(self) -> Bool {
-  every one: Code, other: Code, sitting: Sitting {
-    if @holds(one, sitting) and @holds(other, sitting) { one == other }
+spec fn Register.holds_any_spelling(self, applicant: Code, sitting: Sitting) -> Bool {
+  any spelled: Sitting {
+    @holds(applicant, spelled) and spelled.key() == sitting.key()
+  }
+}
+
+// Two applicants have one sitting, in any spellings, only if both had it already. A register from
+// when numbers were compared as typed may have such pairs.
+spec fn Register.shares_nothing_new(self, before: Register) -> Bool {
+  every one: Code, other: Code, first: Sitting, second: Sitting {
+    if one != other
+        and @holds(one, first)
+        and @holds(other, second)
+        and first.key() == second.key() {
+      before.holds(one, first) and before.holds(other, second)
+    }
   }
 }
 
@@ -91,7 +104,7 @@ spec fn Register.may_admit(self, proposed: Candidate) -> Bool {
   @saved_for(proposed.entry.applicant) is none
     and eligibility.qualifies(proposed.course, confirmed)
     and (every holder: Code {
-      every each in confirmed { not @holds(holder, each.sitting) }
+      every each in confirmed { not @holds_any_spelling(holder, each.sitting) }
     })
     and @has_place_on(proposed.course)
     and @admissions.size() < 100_000
@@ -110,7 +123,7 @@ spec fn Register.may_move(self, proposed: Transfer) -> Bool {
 // ## Reading and changing it
 
 pub fn Register.new() -> Register {
-  claim result.shares_no_sitting()
+  claim every applicant: Code { result.saved_for(applicant) is none }
 
   Register {}
 }
@@ -177,7 +190,7 @@ pub fn Register.admit(edit self, proposed: Candidate) -> Admission fails Refusal
     @places_taken(proposed.course.code) <= places
   }
 
-  claim if (old self).shares_no_sitting() { @shares_no_sitting() }
+  claim @shares_nothing_new(old self)
 
   approval = @check_admission(proposed)
   added = Admission {
@@ -247,7 +260,7 @@ pub fn Register.move(edit self, proposed: Transfer) -> Admission fails Refusal {
     @places_taken(proposed.to.code) <= places
   }
 
-  claim if (old self).shares_no_sitting() { @shares_no_sitting() }
+  claim @shares_nothing_new(old self)
 
   approval = @check_move(proposed)
   moved = Admission {

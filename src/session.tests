@@ -217,8 +217,7 @@ test "random dialogues agree with the model, and reach every kind of reply" {
     for outcome in outcomes { seen.increment(outcome) }
   }
 
-  // Ten commands, CHECK with both verdicts, and every refusal of a server with no register but an
-  // eleventh sitting, which has its own test.
+  // Ten commands, CHECK with both verdicts, and every refusal of a server with no register.
   expect seen.count((outcome, count) => outcome.starts_with("OK") and count >= 20) == 11
-  expect seen.count((outcome, count) => outcome.starts_with("ERR") and count >= 20) == 18
+  expect seen.count((outcome, count) => outcome.starts_with("ERR") and count >= 20) == 19
 }
