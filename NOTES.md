@@ -12,16 +12,18 @@
 6. The grades that advice calls missing would be enough, if their sittings may be combined with the ones that it keeps, and no fewer would.
 7. Grades are added or taken out only under the applicant and the sitting that the clerk's latest APPLICANT and SITTING lines named, and only if both lines were accepted. A line that's too long, or whose first word is no command, counts as a refused SITTING, even if it was meant as an APPLICANT.
 8. No refused line, other than an APPLICANT, loses a grade or a confirmation.
-9. No applicant has two admissions, no sitting is saved under two applicants, and no ADMIT takes a course past its places, even when clerks send at once.
+9. No applicant has two admissions, no ADMIT takes a sitting that's saved under someone else, whatever hyphens, slashes or leading zeros its number has, and no ADMIT takes a course past its places, even when clerks send at once.
 10. Every admission was approved on that applicant's confirmed grades, and its record never changes until it's withdrawn.
 11. An ADMIT, WITHDRAW or MOVE that got OK is never lost, even if the server is killed.
 12. A MOVE happens whole or not at all, even if the server is killed, so it never leaves the applicant without an admission.
 13. A MOVE never changes anyone's saved grades.
+14. No admission that an earlier version saved is lost or altered by this one, even if it shares a sitting with another.
 
-In every rule, RECALL counts as an APPLICANT line. MOVE counts as a WITHDRAW and an ADMIT, made as one step, and the saved grades that it uses count as confirmed.
+In every rule, RECALL counts as an APPLICANT line. MOVE counts as a WITHDRAW and an ADMIT, made as one step, and the saved grades that it uses count as confirmed. But it takes no sitting, so one that's already shared doesn't stop it.
 
 ## Other rules that a clerk would notice
 - A sitting is known by its examination, year and candidate number together. The year only has to be four digits, from 1000 to 9999, so it may be in the future, and results never expire. A sitting with no grades doesn't count.
+- For SITTING-TAKEN, all numbers of nothing but zeros, hyphens and slashes are the same number. Zeros after a letter count, so `A01` isn't `A1`.
 - A second grade for a subject in one sitting is refused. To correct a grade, REMOVE it first.
 - A subject that the rules don't list is refused. An absent, withheld or awaited result has no grade, so it's left out.
 - Any accepted SITTING or READBACK withdraws a confirmation, even if no grade changes.

@@ -181,7 +181,8 @@ pub fn register_steps(edit rng: Rng) -> List<Step> {
   admit = Step.request(:admit(wanted))
   passes = Step.grade(model.subjects.map(subject => (subject, one_of(edit rng, Grade.all[..4]))))
   match rng.below(12) {
-    0 | 1 => [:applicant(applicant), sitting(edit rng), passes, :read_back, :confirm, admit]
+    0 => [:applicant(applicant), sitting(edit rng), passes, :read_back, :confirm, admit]
+    1 => [:applicant(applicant), borrowed(edit rng), passes, :read_back, :confirm, admit]
     2 => [:request(:recall(applicant)), any_step(edit rng), :read_back, :confirm, admit]
     3 => [sitting(edit rng), grades(edit rng), :read_back, :confirm, admit]
     4 => [check(edit rng), request(edit rng), :nearest]
@@ -241,6 +242,11 @@ fn sitting(edit rng: Rng) -> Step {
   exam = one_of(edit rng, model.exams)
   spellings = one_of(edit rng, numbers)
   :sitting(Sitting { year: 2023 + rng.below(2), exam, number: one_of(edit rng, spellings) })
+}
+
+// One certificate that's passed around, so that applicants often clash.
+fn borrowed(edit rng: Rng) -> Step {
+  :sitting(Sitting { year: 2024, exam: "WAEC", number: one_of(edit rng, numbers[0]) })
 }
 
 fn grades(edit rng: Rng) -> Step {

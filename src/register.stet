@@ -6,7 +6,7 @@ import ./candidate { Candidate }
 import ./eligibility { Approval }
 import ./names { Code }
 import ./refusal { Refusal }
-import ./results { Sitting, has_sat, sittings_of }
+import ./results { Sitting, SittingKey, has_sat, sittings_of }
 import ./rules { Course }
 import ./transfer { Transfer }
 
@@ -29,6 +29,13 @@ pub Register is saved_state.Stored {
 
     kept_is_fixed = tx.keeps_rule("an admission only changes by moving, with its grades", is_fixed)
     proved require kept_is_fixed
+
+    is_own = after.admissions.all_changes(before.admissions, (applicant, was, now) => {
+      (none, some(added)) = (was, now) else return true
+      sittings_of(added.results).all(sitting => after.holders_of(sitting) == [applicant])
+    })
+
+    tx.guard_rule("a new admission shares no sitting", is_own)
     if not tx.skips_proof {
       proved require after.shares_nothing_new(before)
     }
@@ -38,7 +45,7 @@ pub Register is saved_state.Stored {
 data Indexes {
   course: store.Index<Code>,
   seniority: store.Index<(Code, Int)>,
-  sitting: store.Index<Sitting>,
+  sitting: store.Index<SittingKey>,  // It isn't unique, since older admissions may share one.
 }
 
 Indexes is store.Indexes<Code, Admission> {
@@ -47,19 +54,21 @@ Indexes is store.Indexes<Code, Admission> {
       @course.has(code) == ((old @course).has(code) or code == saved.course)
     }
 
-    claim every sat: Sitting {
-      @sitting.has(sat) == ((old @sitting).has(sat) or has_sat(saved.results, sat))
+    claim every key: SittingKey {
+      @sitting.has(key)
+        == ((old @sitting).has(key) or any each in saved.results { each.sitting.key() == key })
     }
 
     @course.add(saved.course)
     @seniority.add((saved.course, saved.serial))
     sittings = sittings_of(saved.results)
     for at, sitting in sittings {
-      invariant every sat: Sitting {
-        @sitting.has(sat) == ((old @sitting).has(sat) or sittings[..at].has(sat))
+      invariant every key: SittingKey {
+        @sitting.has(key)
+          == ((old @sitting).has(key) or any sat in sittings[..at] { sat.key() == key })
       }
 
-      @sitting.add_unique(sitting)
+      @sitting.add(sitting.key())
     }
   }
 }
@@ -139,13 +148,12 @@ pub fn Register.admitted_to(self, course: Code) -> List<Code> {
   @admissions.all_by(it => it.seniority).under(course).keys()
 }
 
-fn Register.holder_of(self, sitting: Sitting) -> Code? {
-  claim match result {
-    some(holder) => @holds(holder, sitting)
-    none => every applicant: Code { not @holds(applicant, sitting) }
+fn Register.holders_of(self, sitting: Sitting) -> List<Code> {
+  claim every applicant: Code {
+    result.has(applicant) == @holds_any_spelling(applicant, sitting)
   }
 
-  @admissions.find(it => it.sitting, sitting)?.0
+  @admissions.all_with_key(it => it.sitting, sitting.key()).keys()
 }
 
 fn Register.check_places(self, course: Course) fails Refusal {
@@ -168,7 +176,7 @@ pub fn Register.check_admission(self, proposed: Candidate) -> Approval fails Ref
 
   approval = proposed.approval else fail Refusal.not_qualified(course.code)
   for sitting in sittings_of(proposed.entry.confirmed_results()) {
-    if @holder_of(sitting) is some(holder) { fail Refusal.sitting_taken(sitting, holder) }
+    if @holders_of(sitting).first() is some(holder) { fail Refusal.sitting_taken(sitting, holder) }
   }
 
   @check_places(course)

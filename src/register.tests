@@ -95,6 +95,18 @@ test "the store refuses a change that edits an admission" {
   expect tx.broken_rule is not none
 }
 
+test "the store refuses a change that adds an admission on someone else's sitting" {
+  var before = Register()
+  var forged = before.admit(candidate_for(course("X"), "ADA", [2024]))
+  (number, is_allowed) = each(("1", false), ("0-1", false), ("10", true))
+  forged.results[0].sitting.number = number
+
+  var after = copy before, tx = fake_tx("", Moment.epoch())
+  after.admissions.insert("BAYO", forged)
+  run_rules(before, after, edit tx)
+  expect (tx.broken_rule is none) == is_allowed
+}
+
 // ## Moving
 
 fn Register.transfer(self, applicant: Code, from: Code, to: Course) -> Transfer {

@@ -16,18 +16,22 @@ pub Sitting is Shown {
 }
 
 // A sitting, however its number is spelled. It's only compared, and never saved or shown.
-pub data SittingKey { year: Year, exam: Code, number: List<u8> }
+pub data SittingKey { year: Year, exam: Code, number: Text }
+
+pub SittingKey is Ordered
+pub SittingKey is store.Row
 
 pub fn Sitting.key(self) -> SittingKey {
   // The number is what's left once hyphens and slashes are out, and then the zeros at the front.
-  claim result.year == @year and result.exam == @exam and result.number.first() != '0'
+  claim result.year == @year and result.exam == @exam and result.number.get(0) != '0'
   claim any zeros: List<u8> {
     zeros.all(byte => byte == '0')
-      and zeros + result.number == @number.bytes.filter(byte => byte != '-' and byte != '/')
+      and zeros + result.number.bytes == @number.bytes.filter(byte => byte != '-' and byte != '/')
   }
 
   joined = @number.bytes.filter(byte => byte is not '-' | '/')
-  SittingKey { year: @year, exam: @exam, number: joined[joined.skip(0, "0")..] }
+  number = joined[joined.skip(0, "0")..].utf8() else panic("a Code is ASCII")
+  SittingKey { year: @year, exam: @exam, number }
 }
 
 pub data Result { sitting: Sitting, subject: Code, grade: Grade }

@@ -23,7 +23,7 @@ fn main() {
   // Two hundred clerks send 200 more admissions than there's room for.
   replies = tasks
     .map_index(200, clerk => {
-      talk(port, List.filled_by(501, i => admission("P{clerk}-{i}", "OPEN")).join(""))
+      talk(port, List.filled_by(501, i => admission("P{clerk}N{i}", "OPEN")).join(""))
     })
     .join("")
 
@@ -37,7 +37,7 @@ fn main() {
   expect_count(listing, "\nOK REGISTER OPEN 100000\r\n", 1)
   expect_count(talk(port, admission("ADA", "SHUT")), "\nERR FULL SHUT ", 1)
   expect_count(talk(port, admission("ADA", "OPEN")), "\nERR REGISTER-FULL ", 1)
-  expect_count(talk(port, "WITHDRAW P0-0 OPEN\n"), "\nOK WITHDRAWN ", 1)
+  expect_count(talk(port, "WITHDRAW P0N0 OPEN\n"), "\nOK WITHDRAWN ", 1)
   expect_count(talk(port, admission("ADA", "OPEN")), "\nOK ADMITTED ADA OPEN\r\n", 1)
 
   // The register is full again, which doesn't stop a move.
