@@ -5,7 +5,7 @@ import server/scenarios { checkpoint, send_sigterm, start, wait, write_bytes }
 import ./dialogue
 import ./drawn
 
-const sample_rules: [u8] = embed "../rules.json"
+const sample_rules: Str = embed "../rules.json"
 const arguments: [Str] = ["--listen", "127.0.0.1:8090", "--rules", "rules.json"]
 
 fn with_server(scenario: fn()) {
@@ -99,6 +99,54 @@ test "the server doesn't start if its rules are bad or missing" with scenarios {
     start([])
     expect since.exit_codes() == [2]
   })
+}
+
+// What the server prints as it refuses the sample, with this one slip in it.
+fn refusal_of_rules(right: Str, wrong: Str) -> Text {
+  expect sample_rules.count(right) == 1
+  var printed = ""
+  scenarios.run(
+    main,
+    autostart: false,
+    files: [("rules.json", sample_rules.replace(right, wrong))],
+    () => {
+      refused = scenarios.run_command(arguments.join(" "))
+      expect refused.exit_code == 2 and refused.stdout == ""
+      printed = refused.stderr
+    },
+  )
+
+  printed
+}
+
+const laws_name = `"name": "Law",`
+
+const agricultures_limit =
+  "\"Agriculture\",\n      \"routes\": [\n        \{\n          \"max_sittings\": "
+
+test "an error in the rules gives its place plainly" with scenarios {
+  (right, wrong, message) = each(
+    (laws_name, laws_name + `"places": -1,`, "courses[5].places: must be at least 0"),
+    (
+      agricultures_limit + "2",
+      agricultures_limit + `"x"`,
+      "courses[3].routes[0].max_sittings: must be a whole number",
+    ),
+    (laws_name, "", "courses[5].name: is needed"),
+    (laws_name, laws_name + laws_name, "courses[5].name: appears twice"),
+    (laws_name, laws_name + `"plces": 1,`, "courses[5].plces: line 72: plces isn't allowed here"),
+    (laws_name, laws_name + ",", "\"must be JSON, but has a syntax error at line 72"),
+  )
+
+  printed = refusal_of_rules(right, wrong)
+  expect printed.contains(message) and not printed.contains(`\x22`)
+}
+
+test "a control character in the rules is never printed raw" with scenarios {
+  control = each(`\u001b`, `\n`, `\u0000`, "\u{1b}", "\u{7f}", "\u{9b}", "\u{202e}")
+  wrong = each(`"MA~THS": "B3"`, `"MATHS": "B~3"`, `"MATHS": "B3"}, "a~b": {"MATHS": "B3"`)
+  printed = refusal_of_rules(`"MATHS": "B3"`, wrong.replace("~", control))
+  expect not printed.trim_suffix("\n").char_list().any(char => char.is_unsafe_to_print())
 }
 
 // ## After a refused line
