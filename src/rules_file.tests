@@ -84,3 +84,39 @@ test "a null may stand for a route's examinations or a group's subjects" {
   expect parse(with_choice(1, "null")).courses[0].routes[0].requirements[1].subjects.size == 3
   expect problem(with_route(`"exam_groups": null, "compulsory": {"A": "C6"}`)) == "none"
 }
+
+// ## Any value, in any file
+
+// The tree with one value replaced, for each value in it, and the place of that value.
+fn replacements(tree: json.Tree, place: Str, wrong: json.Tree) -> List<(Text, json.Tree)> {
+  var found: List<(Text, json.Tree)> = [(place.trim_prefix("."), wrong)]
+  match tree {
+    :list(items) => for i, item in items {
+      for (at, changed) in replacements(item, "{place}[{i}]", wrong) {
+        found.push((at, :list(items[..i] + [changed] + items[i + 1..])))
+      }
+    }
+    :object(members) => for i, name in members.value.names {
+      for (at, changed) in replacements(members.value.values[i], "{place}.{name}", wrong) {
+        var whole = copy tree
+        expect whole.put(name, changed)
+        found.push((at, whole))
+      }
+    }
+    else => {}
+  }
+
+  found
+}
+
+// The file is drawn from its type, so a key that's added later is tried too.
+fn spoiled(file: RulesEntry, wrong: json.Tree) -> List<(Text, Text)> {
+  tree = json.parse(json.encode(file)).root().tree()
+  replacements(tree, "", wrong)[1..].map(((place, changed)) => (place, changed.json()))
+}
+
+test "an error begins with the place of the value that's wrong" (file: RulesEntry) {
+  for (place, contents) in spoiled(file, :bool(true)) {
+    expect problem(contents).starts_with("{place}: must be ")
+  }
+}
