@@ -39,7 +39,10 @@ pub BadRules is Shown {
   fn text(self) -> Text { @reason }
 }
 
-fn bad(place: Str, problem: Str) -> BadRules { BadRules { reason: "{place}: {problem}" } }
+// The place is empty if the problem is with the whole file.
+fn bad(place: Str, problem: Str) -> BadRules {
+  BadRules { reason: if place.is_empty() { problem } else { "{place}: {problem}" } }
+}
 
 // The route asks for exactly what its entry does: each compulsory subject, and then `count` places
 // for each group.
@@ -97,7 +100,8 @@ pub fn parse(contents: [u8]) -> Rules {
     }
   }
 
-  file = json.decode_strict<RulesEntry>(contents) catch e { fail BadRules { reason: "{e}" } }
+  // A json.Error's own text quotes its path, and the log would then escape those quotes.
+  file = json.decode_strict<RulesEntry>(contents) catch e { fail bad(e.path, "{e.reason}") }
   file.check_exam_groups(file.exam_groups, "exam_groups")
   check_list(file.subjects, "subjects")
   check_list(file.courses.map(course => course.code), "courses")
