@@ -142,6 +142,16 @@ test "an error in the rules gives its place plainly" with scenarios {
   expect printed.contains(message) and not printed.contains(`\x22`)
 }
 
+test "a null in the rules doesn't loosen a course, but stops the server" with scenarios {
+  (key, value, place) = each(
+    ("from", `["BIOLOGY", "AGRIC"]`, "courses[3].routes[0].choices[0]"),
+    ("exam_groups", `[["WAEC", "NECO"]]`, "courses[0].routes[0]"),
+  )
+
+  printed = refusal_of_rules("\"{key}\": {value}", "\"{key}\": null")
+  expect printed.contains("{place}.{key}: is null") and not printed.contains(`\x22`)
+}
+
 test "a control character in the rules is never printed raw" with scenarios {
   control = each(`\u001b`, `\n`, `\u0000`, "\u{1b}", "\u{7f}", "\u{9b}", "\u{202e}")
   wrong = each(`"MA~THS": "B3"`, `"MATHS": "B~3"`, `"MATHS": "B3"}, "a~b": {"MATHS": "B3"`)

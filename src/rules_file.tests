@@ -80,11 +80,6 @@ test "any other value for places is refused, with where it is" {
   expect problem(with_places(value)).contains("courses[0].places")
 }
 
-test "a null may stand for a route's examinations or a group's subjects" {
-  expect parse(with_choice(1, "null")).courses[0].routes[0].requirements[1].subjects.size == 3
-  expect problem(with_route(`"exam_groups": null, "compulsory": {"A": "C6"}`)) == "none"
-}
-
 // ## Any value, in any file
 
 // The tree with one value replaced, for each value in it, and the place of that value.
