@@ -1,3 +1,6 @@
+import random
+import ./drawn
+
 // Rules with one course, whose routes are given.
 fn with_routes(routes: Str) -> Text {
   `{"university": "U", "exam_groups": [["WAEC", "NECO"], ["NECO", "NABTEB"]],`
@@ -104,14 +107,19 @@ fn replacements(tree: json.Tree, place: Str, wrong: json.Tree) -> List<(Text, js
   found
 }
 
-// The file is drawn from its type, so a key that's added later is tried too.
-fn spoiled(file: RulesEntry, wrong: json.Tree) -> List<(Text, Text)> {
-  tree = json.parse(json.encode(file)).root().tree()
+// A drawn file that's good but for one value, for each of its values.
+fn spoiled(seed: u64, wrong: json.Tree) -> List<(Text, Text)> {
+  var rng = random.new(seed)
+  tree = json.parse(drawn.rules_file(drawn.courses(edit rng))).root().tree()
   replacements(tree, "", wrong)[1..].map(((place, changed)) => (place, changed.json()))
 }
 
-test "an error begins with the place of the value that's wrong" (file: RulesEntry) {
-  for (place, contents) in spoiled(file, :bool(true)) {
+test "an error begins with the place of the value that's wrong" (seed: u64) {
+  for (place, contents) in spoiled(seed, :bool(true)) {
     expect problem(contents).starts_with("{place}: must be ")
   }
+}
+
+test "a null anywhere is refused, with its place" (seed: u64) {
+  for (place, contents) in spoiled(seed, :null) { expect problem(contents) == "{place}: is null" }
 }
