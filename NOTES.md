@@ -18,6 +18,7 @@
 12. A MOVE happens whole or not at all, even if the server is killed, so it never leaves the applicant without an admission.
 13. A MOVE never changes anyone's saved grades.
 14. No admission that an earlier version saved is lost or altered by this one, even if it shares a sitting with another.
+15. The server never starts on a rules file with a null value.
 
 In every rule, RECALL counts as an APPLICANT line. MOVE counts as a WITHDRAW and an ADMIT, made as one step, and the saved grades that it uses count as confirmed. But it takes no sitting, so one that's already shared doesn't stop it.
 
@@ -35,5 +36,5 @@ In every rule, RECALL counts as an APPLICANT line. MOVE counts as a WITHDRAW and
 - An applicant who is withdrawn and admitted again goes to the end of the course's list.
 - If other clerks withdraw an applicant and admit them again with other grades while their MOVE is being checked, it gets `ERR NOT-ADMITTED`, as if it had come between the two.
 - A recalled sitting whose examination is gone from the rules can't be opened, so it can't be dropped, and a new ADMIT saves it again. To leave it out, begin with APPLICANT and type the other sittings.
-- A course's `places` has to be written in plain digits, so `null`, `2.0` and `1e2` each make the rules file bad.
+- A course's `places` has to be written in plain digits, so `2.0` and `1e2` each make the rules file bad.
 - A line that isn't a command, or is over 1,024 bytes, is refused, and the connection stays open. It's closed after 30 minutes of silence, or at once if it begins with an HTTP request.

@@ -17,8 +17,6 @@ data RulesEntry is Json {
 
 data CourseEntry { code: Code, name: Title, routes: List<RouteEntry>, places: Places? }
 
-CourseEntry is Json { null_is_none = false }
-
 data RouteEntry {
   max_sittings: Count,
   exam_groups: List<List<Code>>?,       // the university's, if it's left out
@@ -32,6 +30,11 @@ data ChoiceEntry {
   grade: Text,
   from: List<Code>?,  // every subject, if it's left out
 }
+
+// An optional key may be left out, but a null may be an empty cell that was meant to be filled.
+CourseEntry is Json { null_is_none = false }
+RouteEntry is Json { null_is_none = false }
+ChoiceEntry is Json { null_is_none = false }
 
 pub data BadRules { reason: Text }
 
