@@ -467,6 +467,26 @@ test "a MOVE to a full course is refused, and the applicant keeps their place" {
   })
 }
 
+test "a refused MOVE says how to see what its own applicant lacks" {
+  with_server(() => {
+    clerk = ready_clerk("a", "EFE", 4250101001)
+    clerk.accepts(["ADMIT MEDICINE"])
+    clerk.accepts(["APPLICANT LOLA", "SITTING WAEC 2024 5"])
+    clerk.accepts(["GRADE ENGLISH C6 MATHS C6 LITERATURE C6 HISTORY C6 CRS C6"])
+    clerk.confirm()
+    expect clerk.ask("MOVE EFE MEDICINE LAW") == [
+      "ERR NOT-QUALIFIED LAW to see what's missing, send RECALL EFE, READBACK, CONFIRM and CHECK LAW",
+    ]
+
+    expect clerk.ask("ADMIT MEDICINE")
+      == ["ERR NOT-QUALIFIED MEDICINE send CHECK to see what's missing"]
+    clerk.accepts(["RECALL EFE", "READBACK", "CONFIRM"])
+    verdict = clerk.ask("CHECK LAW")
+    expect verdict.count(line => line.starts_with("MISSING ")) == 3
+    expect verdict.last() is some(last) and last.starts_with("OK NOT-QUALIFIED EFE LAW ")
+  })
+}
+
 test "MOVE leaves a clerk's work alone, whether or not it's refused" {
   with_server(() => {
     clerk = ready_clerk("a", "BAYO", 333)
