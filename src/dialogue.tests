@@ -47,12 +47,57 @@ pub fn play_together(
     clerk = rng.below(2)
     for step in drawn.register_steps(edit rng) {
       typed = step.typed(edit rng)
-      outcome = desks[clerk].judge(edit shared, courses, step, typed, send(clerk, typed))
+      reply = send(clerk, typed)
+      outcome = desks[clerk].judge(edit shared, courses, step, typed, reply)
       outcomes.push(if step is :request(:move(_, _, _)) { "MOVE: {outcome}" } else { outcome })
+      if outcome == "ERR NOT-QUALIFIED" and rng.below(2) == 0 {
+        desks[clerk].do_as_told(
+          edit rng,
+          edit shared,
+          courses,
+          step,
+          reply,
+          line => send(clerk, line),
+        )
+      }
     }
   }
 
   outcomes
+}
+
+// A clerk who sends the commands that a NOT-QUALIFIED names is advised on the very applicant,
+// grades and course that were refused.
+fn Desk.do_as_told(
+  edit self,
+  edit rng: Rng,
+  edit shared: Book?,
+  courses: [Course],
+  refused_step: Step,
+  refusal: Text,
+  send: fn(Str) -> Text,
+) {
+  (applicant, grades, code) = match refused_step {
+    :request(:admit(wanted)) => (@applicant, some(@entered), wanted)
+    :request(:move(moved, _, to)) => (some(moved), shared?.entry(moved)?.grades, to)
+    else => panic("only ADMIT and MOVE are refused as NOT-QUALIFIED")
+  }
+
+  words = refusal.words().map(word => copy word.trim_suffix(","))
+  for at, word in words {
+    step: Step = match word {
+      "RECALL" => :request(:recall(words[at + 1]))
+      "READBACK" => :read_back
+      "CONFIRM" => :confirm
+      "CHECK" => :check(if words[at + 1] == "to" { code } else { words[at + 1] })
+      else => continue
+    }
+
+    typed = step.typed(edit rng)
+    _ = @judge(edit shared, courses, step, typed, send(typed))
+  }
+
+  expect @applicant == applicant and grades == @entered and @failed?.code == code
 }
 
 fn Desk.judge(
