@@ -25,6 +25,7 @@ pub type Refusal =
   | not_saved
   | already_admitted(course: Code)
   | not_qualified(course: Code)
+  | not_qualified_to_move(applicant: Code, course: Code)
   | sitting_taken(sitting: Sitting, holder: Code)
   | course_full(Code)
   | register_full(limit: Int)
@@ -55,6 +56,8 @@ pub fn Refusal.message(self) -> Text {
     :not_saved => "NOT-SAVED that may not have been saved, so look with RECORD"
     :already_admitted(course) => "ALREADY-ADMITTED {course} is this applicant's course"
     :not_qualified(course) => "NOT-QUALIFIED {course} send CHECK to see what's missing"
+    :not_qualified_to_move(applicant, course) => "NOT-QUALIFIED {course} to see what's missing, "
+      + "send RECALL {applicant}, READBACK, CONFIRM and CHECK {course}"
     :sitting_taken(sitting, holder) =>
       "SITTING-TAKEN {sitting} BY {holder} who was admitted with it"
     :course_full(course) => "FULL {course} has no place left"

@@ -243,7 +243,8 @@ pub fn Register.check_move(self, proposed: Transfer) -> Approval fails Refusal {
   }
 
   if proposed.to.code == proposed.from { fail Refusal.already_admitted(proposed.from) }
-  approval = proposed.approval else fail Refusal.not_qualified(proposed.to.code)
+  approval =
+    proposed.approval else fail Refusal.not_qualified_to_move(proposed.applicant, proposed.to.code)
   @check_places(proposed.to)
   approval
 }

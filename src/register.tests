@@ -137,7 +137,7 @@ test "a move gets the first refusal that applies, and the applicant stays where 
   (from, to, reason) = each(
     ("Y", Course { ..harder, code: "Y" }, Refusal.not_admitted("ADA")),
     ("X", Course { ..harder, code: "X" }, Refusal.already_admitted("X")),
-    ("X", Course { ..harder, code: "Y" }, Refusal.not_qualified("Y")),
+    ("X", Course { ..harder, code: "Y" }, Refusal.not_qualified_to_move("ADA", "Y")),
     ("X", course("Y", 0), Refusal.course_full("Y")),
   )
 
