@@ -1,7 +1,7 @@
 # Notes
 
 ## Open questions about the spec
-- **May a MOVE go to a course that's full?** The ticket's list of refusals has no FULL, but it says that a MOVE counts as an ADMIT, and rule 9 lets no ADMIT take a course past its places. The rule was kept. So a MOVE that passes the ticket's five checks gets `ERR FULL new-course` if no place is left, and the applicant stays where they were.
+None.
 
 ## Rules that must always hold
 1. One subject never fills two requirements, even if it was passed twice.
