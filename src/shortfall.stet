@@ -263,6 +263,7 @@ fn try_route(
   lower_bound = costs.assign(results).missing_count()
   permitted = combinations.permitted(route, results)
   for at, sittings in permitted {
+    // What an earlier route found is only ever replaced by something as good.
     invariant if old best is some(earlier) { is_no_worse(best, earlier.missing_count()) }
     invariant every tried in permitted[..at] {
       every other: Approval {
