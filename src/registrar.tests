@@ -1,91 +1,36 @@
 // These tests run the real main, with a register on a simulated disk.
 import random
-import tasks
 import server/scenarios {
-  DiskFault, power_loss, set_disk_fault, write_file, checkpoint, kill, start, write_bytes,
+  DiskFault, power_loss, set_disk_fault, write_file, kill, start, write_bytes,
 }
+import ./ada
 import ./book { Book }
 import ./dialogue
 import ./drawn
-import ./main
+import ./office {
+  Clerk, kill_and_restart, long_wait, restart_under, sample_rules, send_at_once, with_data,
+  with_places, with_register, without_data,
+}
 
 with scenarios
 
-const sample_rules: Str = embed "../rules.json"
-const without_data: List<Text> = ["--listen", "127.0.0.1:8090", "--rules", "rules.json"]
-const with_data: List<Text> = without_data + ["--data", "office/register"]
-
-fn with_places(rules_text: Str, course: Str, places: Int) -> Text {
-  rules_text.replace("\"code\": \"{course}\",", "\"code\": \"{course}\", \"places\": {places},")
-}
-
-// Microbiology has two places.
-fn with_server(scenario: fn()) {
-  file = with_places(sample_rules, "MICROBIOLOGY", 2)
-  scenarios.run(main.main, autostart: false, files: [("rules.json", file)], () => {
-    start(with_data)
-    scenario()
+test "ADMIT takes an applicant once, on confirmed grades that qualify" {
+  with_register(() => {
+    clerk = Clerk("a")
+    ada.enter(clerk)
+    clerk.refuses("ADMIT MICROBIOLOGY", "NOT-CONFIRMED")
+    clerk.confirm()
+    clerk.refuses("ADMIT MEDICINE", "NOT-QUALIFIED MEDICINE")
+    clerk.refuses("NEAREST", "NO-ADVICE")
+    expect clerk.ask("ADMIT MICROBIOLOGY")
+      == ada.used_for_microbiology + ["OK ADMITTED ADA MICROBIOLOGY"]
+    clerk.refuses("ADMIT MEDICINE", "ALREADY-ADMITTED MICROBIOLOGY")
   })
 }
 
-// A connection, which is opened when it's first used.
-data Clerk { name: Text }
-
-// The reply's lines, without any greeting.
-fn Clerk.ask(self, line: Str) -> List<Text> {
-  received = write_bytes(@name, "{line}\n", 5s).bytes().utf8_lossy()
-  received.lines().filter(each => not each.starts_with("OK READY ")).map(each => copy each)
-}
-
-fn Clerk.accepts(self, lines: [Str]) {
-  for line in lines {
-    expect @ask(line).last() is some(last) and last.starts_with("OK ")
-  }
-}
-
-fn Clerk.refuses(self, line: Str, words: Str) {
-  expect @ask(line) is [reply] and reply.starts_with("ERR {words} ")
-}
-
-fn Clerk.confirm(self) { @accepts(["READBACK", "CONFIRM"]) }
-
-fn Clerk.enter(self, applicant: Str, number: Int) { @enter_spelled(applicant, "{number}") }
-
-fn Clerk.enter_spelled(self, applicant: Str, number: Str) {
-  @accepts(["APPLICANT {applicant}", "SITTING WAEC 2024 {number}"])
-  @accepts(["GRADE ENGLISH C6 MATHS C6 PHYSICS C6 CHEMISTRY C6 BIOLOGY C6"])
-}
-
-fn Clerk.enter_ada(self) {
-  @accepts(["APPLICANT ADA", "SITTING WAEC 2024 111"])
-  @accepts(["GRADE ENGLISH C5 MATHS B3 CHEMISTRY C4 BIOLOGY B2 CIVIC D7"])
-  @accepts(["SITTING NECO 2025 222", "GRADE PHYSICS C6"])
-}
-
-const adas_used: List<Text> = [
-  "USED ENGLISH: ENGLISH C5 FROM WAEC 2024 111",
-  "USED MATHS: MATHS B3 FROM WAEC 2024 111",
-  "USED PHYSICS: PHYSICS C6 FROM NECO 2025 222",
-  "USED CHEMISTRY: CHEMISTRY C4 FROM WAEC 2024 111",
-  "USED BIOLOGY: BIOLOGY B2 FROM WAEC 2024 111",
-]
-
-const adas_record: List<Text> = adas_used + ["OK RECORD ADA MICROBIOLOGY"]
-
-fn admit_ada() {
-  clerk = Clerk { name: "ada's" }
-  clerk.enter_ada()
-  clerk.refuses("ADMIT MICROBIOLOGY", "NOT-CONFIRMED")
-  clerk.confirm()
-  clerk.refuses("ADMIT MEDICINE", "NOT-QUALIFIED MEDICINE")
-  clerk.refuses("NEAREST", "NO-ADVICE")
-  expect clerk.ask("ADMIT MICROBIOLOGY") == adas_used + ["OK ADMITTED ADA MICROBIOLOGY"]
-  clerk.refuses("ADMIT MEDICINE", "ALREADY-ADMITTED MICROBIOLOGY")
-}
-
 fn admit_bayo_without_adas_sitting() {
-  clerk = Clerk { name: "bayo's" }
-  clerk.enter("BAYO", 333)
+  clerk = Clerk("bayo's")
+  clerk.enter("BAYO", "333")
   clerk.accepts(["sitting neco 2025 222", "GRADE CIVIC F9"])
   clerk.confirm()
   expect clerk.ask("CHECK MEDICINE").last() == "OK QUALIFIED BAYO MEDICINE"
@@ -99,58 +44,38 @@ fn admit_bayo_without_adas_sitting() {
 }
 
 fn give_bayos_place_to_abu() {
-  clerk = Clerk { name: "bayo's" }
-  clerk.enter("ABU", 333)
-  clerk.confirm()
+  clerk = Clerk("abu's")
+  clerk.enter("ABU", "333")
   clerk.refuses("ADMIT MICROBIOLOGY", "SITTING-TAKEN WAEC 2024 333 BY BAYO")
   clerk.refuses("WITHDRAW BAYO MEDICINE", "NOT-ADMITTED BAYO")
   expect clerk.ask("WITHDRAW BAYO MICROBIOLOGY") == ["OK WITHDRAWN BAYO MICROBIOLOGY"]
   expect clerk.ask("ADMIT MICROBIOLOGY").last() == "OK ADMITTED ABU MICROBIOLOGY"
 
-  clerk.enter("CHIDI", 444)
-  clerk.confirm()
+  clerk.enter("CHIDI", "444")
   clerk.refuses("ADMIT MICROBIOLOGY", "FULL MICROBIOLOGY")
   expect clerk.ask("CHECK LAW").has("ALTERNATIVE MICROBIOLOGY")
 }
 
 fn restart_after_a_kill() {
-  kill()
-  start([])
-  clerk = Clerk { name: "restarted" }
-  expect clerk.ask("RECORD ada") == adas_record
+  kill_and_restart()
+  clerk = Clerk("restarted")
+  expect clerk.ask("RECORD ada") == ada.microbiology_record
   clerk.refuses("RECORD BAYO", "NOT-ADMITTED BAYO")
   expect clerk.ask("REGISTER MICROBIOLOGY")
     == ["ADMITTED ADA", "ADMITTED ABU", "OK REGISTER MICROBIOLOGY 2 OF 2"]
 }
 
-const adas_read_back: List<Text> = [
-  "SITTING WAEC 2024 111",
-  "GRADE ENGLISH C5",
-  "GRADE MATHS B3",
-  "GRADE CHEMISTRY C4",
-  "GRADE BIOLOGY B2",
-  "GRADE CIVIC D7",
-  "SITTING NECO 2025 222",
-  "GRADE PHYSICS C6",
-  "OK READBACK ADA send CONFIRM if this is right",
-]
-
 fn recall_ada() {
-  clerk = Clerk { name: "restarted" }
+  clerk = Clerk("recaller")
   expect clerk.ask("RECALL ADA") == ["OK RECALLED ADA MICROBIOLOGY"]
   clerk.refuses("CHECK AGRICULTURE", "NOT-CONFIRMED")
   clerk.refuses("CONFIRM", "NOT-READ-BACK")
   clerk.refuses("GRADE FRENCH A1", "NO-SITTING")
-  expect clerk.ask("READBACK") == adas_read_back
+  expect clerk.ask("READBACK") == ada.read_back
   clerk.accepts(["SITTING NECO 2025 222", "DROP"])
-  expect clerk.ask("RECORD ADA") == adas_record
+  expect clerk.ask("RECORD ADA") == ada.microbiology_record
   clerk.refuses("RECALL BAYO", "NOT-ADMITTED BAYO")
   clerk.refuses("READBACK", "NO-APPLICANT")
-}
-
-// Each clerk sends the line at the same time. Returns the last line of each one's reply.
-fn all_send(clerks: [Clerk], line: Str) -> List<Text> {
-  tasks.map(clerks, clerk => clerk.ask(line).last() else "")
 }
 
 // Checks that just one applicant was admitted, and returns them with the other replies.
@@ -160,22 +85,16 @@ fn sole_winner(outcomes: [Text]) -> (Text, List<Text>) {
 }
 
 fn race_for_a_place_and_a_sitting() {
-  clerks = List.filled_by(20, i => Clerk { name: "racer-{i + 1}" })
+  clerks = List.filled_by(20, i => Clerk("racer-{i + 1}"))
   clerks[0].accepts(["WITHDRAW ABU MICROBIOLOGY"])
-  for i, clerk in clerks {
-    clerk.enter("P{i + 1}", 901 + i)
-    clerk.confirm()
-  }
+  for i, clerk in clerks { clerk.enter("P{i + 1}", "{901 + i}") }
 
-  (_, too_late) = sole_winner(all_send(clerks, "ADMIT MICROBIOLOGY"))
+  (_, too_late) = sole_winner(send_at_once(clerks.map(clerk => (clerk, "ADMIT MICROBIOLOGY"))))
   expect too_late.count(each => each.starts_with("ERR FULL MICROBIOLOGY ")) == 19
 
-  for i, clerk in clerks {
-    clerk.enter("Q{i + 1}", 555)
-    clerk.confirm()
-  }
+  for i, clerk in clerks { clerk.enter("Q{i + 1}", "555") }
 
-  (holder, others) = sole_winner(all_send(clerks, "ADMIT MEDICINE"))
+  (holder, others) = sole_winner(send_at_once(clerks.map(clerk => (clerk, "ADMIT MEDICINE"))))
   expect others.count(each => each.starts_with("ERR SITTING-TAKEN WAEC 2024 555 BY {holder} "))
     == 19
 }
@@ -187,10 +106,9 @@ fn without_course(course: Str) -> Text {
 }
 
 fn restart_under_new_rules() {
-  write_file("rules.json", with_places(without_course("MICROBIOLOGY"), "MEDICINE", 0))
-  start([])
-  clerk = Clerk { name: "under-new-rules" }
-  expect clerk.ask("RECORD ADA") == adas_record
+  restart_under(with_places(without_course("MICROBIOLOGY"), "MEDICINE", 0))
+  clerk = Clerk("under-new-rules")
+  expect clerk.ask("RECORD ADA") == ada.microbiology_record
   expect clerk.ask("REGISTER MEDICINE").last() == "OK REGISTER MEDICINE 1 OF 0"
   expect clerk.ask("REGISTER MICROBIOLOGY").last() == "OK REGISTER MICROBIOLOGY 2"
   clerk.refuses("REGISTER NURSING", "UNKNOWN-COURSE")
@@ -199,15 +117,14 @@ fn restart_under_new_rules() {
   clerk.refuses("ADMIT MEDICINE", "NOT-QUALIFIED MEDICINE")
   expect clerk.ask("ADMIT AGRICULTURE").last() == "OK ADMITTED ADA AGRICULTURE"
 
-  clerk.enter("CHIDI", 444)
-  clerk.confirm()
+  clerk.enter("CHIDI", "444")
   clerk.refuses("ADMIT MEDICINE", "FULL MEDICINE")
   clerk.refuses("ADMIT MICROBIOLOGY", "UNKNOWN-COURSE")
 }
 
 // This leaves Ada in Agriculture, and one applicant each in Microbiology and Medicine.
 fn use_the_register() {
-  admit_ada()
+  ada.admit()
   admit_bayo_without_adas_sitting()
   give_bayos_place_to_abu()
   restart_after_a_kill()
@@ -217,21 +134,20 @@ fn use_the_register() {
 }
 
 test "clerks share one register, which outlasts a kill and a change of rules" {
-  with_server(() => use_the_register())
+  with_register(() => use_the_register())
 }
 
 test "a recalled grade in a subject or an examination that's gone fills nothing" {
-  with_server(() => {
-    admit_ada()
+  with_register(() => {
+    ada.admit()
     file = each(sample_rules.replace("NECO", "GCE"), sample_rules.replace("PHYSICS", "SCIENCE"))
-    write_file("rules.json", file)
-    start([])
+    restart_under(file)
 
-    clerk = Clerk { name: "a" }
-    expect clerk.ask("RECORD ADA") == adas_record
+    clerk = Clerk("a")
+    expect clerk.ask("RECORD ADA") == ada.microbiology_record
     clerk.refuses("MOVE ADA MICROBIOLOGY AGRICULTURE", "NOT-QUALIFIED AGRICULTURE")
     clerk.accepts(["RECALL ADA"])
-    expect clerk.ask("READBACK") == adas_read_back
+    expect clerk.ask("READBACK") == ada.read_back
     clerk.accepts(["CONFIRM", "WITHDRAW ADA MICROBIOLOGY"])
     clerk.refuses("ADMIT MICROBIOLOGY", "NOT-QUALIFIED MICROBIOLOGY")
     for question in ["CHECK MICROBIOLOGY", "RESIT"] {
@@ -243,7 +159,7 @@ test "a recalled grade in a subject or an examination that's gone fills nothing"
 }
 
 test "the server doesn't start with a bad number of places" {
-  with_server(() => {
+  with_register(() => {
     write_file("rules.json", with_places(sample_rules, "MICROBIOLOGY", -1))
     refused = scenarios.run_command("--listen 127.0.0.1:8091 --rules rules.json")
     expect refused.exit_code == 2 and refused.stderr.contains("courses[2].places")
@@ -251,9 +167,9 @@ test "the server doesn't start with a bad number of places" {
 }
 
 test "ADMIT names the grades that CHECK does, when there's a choice of them" {
-  with_server(() => {
-    clerk = Clerk { name: "a" }
-    clerk.enter_ada()
+  with_register(() => {
+    clerk = Clerk("a")
+    ada.enter(clerk)
     clerk.accepts(["GRADE ENGLISH B3 ECONOMICS C6 AGRIC A1 GEOGRAPHY C4"])
     clerk.confirm()
     course = each("AGRICULTURE", "ECONOMICS", "CIVIL-ENG")
@@ -263,9 +179,9 @@ test "ADMIT names the grades that CHECK does, when there's a choice of them" {
 }
 
 test "MOVE names the grades that CHECK does, when there's a choice of them" {
-  with_server(() => {
-    clerk = Clerk { name: "a" }
-    clerk.enter_ada()
+  with_register(() => {
+    clerk = Clerk("a")
+    ada.enter(clerk)
     clerk.accepts(["GRADE ENGLISH B3 ECONOMICS C6 AGRIC A1 GEOGRAPHY C4"])
     clerk.confirm()
     clerk.accepts(["ADMIT MICROBIOLOGY"])
@@ -276,19 +192,19 @@ test "MOVE names the grades that CHECK does, when there's a choice of them" {
 }
 
 test "ADMIT gets CHECK's refusals first, and in the same order" {
-  with_server(() => {
-    admit_ada()
+  with_register(() => {
+    ada.admit()
     verb = each("CHECK", "ADMIT")
-    clerk = Clerk { name: "a" }
+    clerk = Clerk("a")
     clerk.refuses("{verb} NURSING", "NO-APPLICANT")
-    clerk.enter_ada()
+    ada.enter(clerk)
     clerk.refuses("{verb} NURSING", "UNKNOWN-COURSE")
     clerk.refuses("{verb} LAW", "NOT-CONFIRMED")
   })
 }
 
 test "a RECALL that's refused for any reason forgets the last applicant" {
-  with_server(() => {
+  with_register(() => {
     (arguments, line, word) = each(
       (with_data, "RECALL ADA", "NOT-ADMITTED ADA"),
       (with_data, "recall", "USAGE"),
@@ -297,18 +213,17 @@ test "a RECALL that's refused for any reason forgets the last applicant" {
     )
 
     start(arguments)
-    clerk = Clerk { name: "a" }
-    clerk.enter("BAYO", 333)
+    clerk = Clerk("a")
+    ada.enter(clerk)
     clerk.refuses(line, word)
     clerk.refuses("SITTING NECO 2025 222", "NO-APPLICANT")
   })
 }
 
 test "the other four commands leave a clerk's work alone, whether or not they're refused" {
-  with_server(() => {
-    clerk = Clerk { name: "a" }
-    clerk.enter("BAYO", 333)
-    clerk.confirm()
+  with_register(() => {
+    clerk = Clerk("a")
+    clerk.enter("BAYO", "333")
     clerk.accepts(["CHECK LAW"])
     clerk.refuses("ADMIT ECONOMICS", "NOT-QUALIFIED ECONOMICS")
     clerk.accepts(["ADMIT MEDICINE", "RECORD BAYO", "REGISTER LAW", "WITHDRAW BAYO MEDICINE"])
@@ -323,12 +238,11 @@ test "the other four commands leave a clerk's work alone, whether or not they're
 }
 
 test "without --data, there's no register" {
-  with_server(() => {
+  with_register(() => {
     start(without_data)
-    clerk = Clerk { name: "a" }
+    clerk = Clerk("a")
     clerk.refuses("ADMIT NURSING", "NO-REGISTER")
-    clerk.enter("BAYO", 333)
-    clerk.confirm()
+    clerk.enter("BAYO", "333")
     clerk.refuses("ADMIT", "USAGE")
     clerk.refuses("ADMIT MEDICINE", "NO-REGISTER")
     clerk.refuses(each("RECORD ADA", "REGISTER NURSING", "WITHDRAW ADA LAW"), "NO-REGISTER")
@@ -337,7 +251,7 @@ test "without --data, there's no register" {
 }
 
 test "the server says why it won't start, if its folder is in use or is a file" {
-  with_server(() => {
+  with_register(() => {
     (folder, exit_code, reason) = each(
       ("office/register", 3, "another process is using"),
       ("rules.json", 1, "it isn't a folder"),
@@ -350,18 +264,7 @@ test "the server says why it won't start, if its folder is in use or is a file" 
 
 // ## Moving
 
-const adas_used_for_agriculture: List<Text> = [
-  "USED ENGLISH: ENGLISH C5 FROM WAEC 2024 111",
-  "USED MATHS: MATHS B3 FROM WAEC 2024 111",
-  "USED CHEMISTRY: CHEMISTRY C4 FROM WAEC 2024 111",
-  "USED LIFE-SCIENCE: BIOLOGY B2 FROM WAEC 2024 111",
-  "USED RELATED: PHYSICS C6 FROM NECO 2025 222",
-]
-
-const adas_agriculture_record: List<Text> =
-  adas_used_for_agriculture + ["OK RECORD ADA AGRICULTURE"]
-
-const adas_move: List<Text> = adas_used + ["OK MOVED ADA AGRICULTURE MICROBIOLOGY"]
+const adas_move: List<Text> = ada.used_for_microbiology + ["OK MOVED ADA AGRICULTURE MICROBIOLOGY"]
 
 fn refuse_to_move_ada(clerk: Clerk) {
   clerk.refuses("MOVE ADA MICROBIOLOGY", "USAGE")
@@ -369,13 +272,13 @@ fn refuse_to_move_ada(clerk: Clerk) {
   clerk.refuses("MOVE ADA AGRICULTURE NURSING", "UNKNOWN-COURSE")
   clerk.refuses("MOVE ADA AGRICULTURE AGRICULTURE", "ALREADY-ADMITTED AGRICULTURE")
   clerk.refuses("MOVE ADA AGRICULTURE MEDICINE", "NOT-QUALIFIED MEDICINE")
-  expect clerk.ask("RECORD ADA") == adas_agriculture_record
+  expect clerk.ask("RECORD ADA") == ada.agriculture_record
 }
 
 fn move_ada_with_no_current_applicant(clerk: Clerk) {
   earlier = clerk.ask("REGISTER MICROBIOLOGY")[0]
   expect clerk.ask("move ada agriculture microbiology") == adas_move
-  expect clerk.ask("RECORD ADA") == adas_record
+  expect clerk.ask("RECORD ADA") == ada.microbiology_record
   expect clerk.ask("REGISTER MICROBIOLOGY")
     == [earlier, "ADMITTED ADA", "OK REGISTER MICROBIOLOGY 2 OF 2"]
   expect clerk.ask("REGISTER AGRICULTURE") == ["OK REGISTER AGRICULTURE 0"]
@@ -383,38 +286,32 @@ fn move_ada_with_no_current_applicant(clerk: Clerk) {
 }
 
 fn give_adas_place_to_chidi(clerk: Clerk) {
-  clerk.enter("CHIDI", 444)
-  clerk.confirm()
+  clerk.enter("CHIDI", "444")
   clerk.accepts(["CHECK LAW"])
   expect clerk.ask("MOVE ADA MICROBIOLOGY AGRICULTURE")
-    == adas_used_for_agriculture + ["OK MOVED ADA MICROBIOLOGY AGRICULTURE"]
+    == ada.used_for_agriculture + ["OK MOVED ADA MICROBIOLOGY AGRICULTURE"]
   clerk.accepts(["NEAREST"])
   expect clerk.ask("ADMIT MICROBIOLOGY").last() == "OK ADMITTED CHIDI MICROBIOLOGY"
 }
 
 fn move_only_on_saved_grades(clerk: Clerk) {
   clerk.accepts(["RECALL ADA"])
-  expect clerk.ask("READBACK") == adas_read_back
+  expect clerk.ask("READBACK") == ada.read_back
   clerk.accepts(["SITTING NECO 2025 222", "GRADE LITERATURE A1 GOVERNMENT A1 HISTORY A1 CRS A1"])
   clerk.confirm()
   expect clerk.ask("CHECK LAW").last() == "OK QUALIFIED ADA LAW"
   clerk.refuses("MOVE ADA AGRICULTURE LAW", "NOT-QUALIFIED LAW")
 
-  clerk.enter("DAYO", 111)
-  clerk.confirm()
+  clerk.enter("DAYO", "111")
   clerk.refuses("ADMIT MEDICINE", "SITTING-TAKEN WAEC 2024 111 BY ADA")
-}
-
-// Each line is sent at the same time, by a clerk of its own. Returns the last line of each reply.
-fn send_at_once(lines: [Text]) -> List<Text> {
-  // The greetings are read first, or `ask` could take one for the whole of a slow reply.
-  for i in 0..lines.size { _ = write_bytes("at-once-{i}", "", 1s) }
-  tasks.map_index(lines.size, i => Clerk { name: "at-once-{i}" }.ask(lines[i]).last() else "")
 }
 
 fn race_to_move_chidi(clerk: Clerk) {
   courses = ["MEDICINE", "AGRICULTURE"]
-  outcomes = send_at_once(courses.map(course => "MOVE CHIDI MICROBIOLOGY {course}"))
+  outcomes = send_at_once([
+    (Clerk("b"), "MOVE CHIDI MICROBIOLOGY MEDICINE"),
+    (Clerk("c"), "MOVE CHIDI MICROBIOLOGY AGRICULTURE"),
+  ])
   winner = if outcomes[0].starts_with("OK ") { 0 } else { 1 }
   expect outcomes[winner] == "OK MOVED CHIDI MICROBIOLOGY {courses[winner]}"
   expect outcomes[1 - winner].starts_with("ERR NOT-ADMITTED CHIDI ")
@@ -423,10 +320,9 @@ fn race_to_move_chidi(clerk: Clerk) {
 
 fn move_ada_from_a_course_thats_gone(chidis_record: [Text]) {
   kill()
-  write_file("rules.json", with_places(without_course("AGRICULTURE"), "MICROBIOLOGY", 2))
-  start([])
-  clerk = Clerk { name: "without-agriculture" }
-  expect clerk.ask("RECORD ADA") == adas_agriculture_record
+  restart_under(with_places(without_course("AGRICULTURE"), "MICROBIOLOGY", 2))
+  clerk = Clerk("without-agriculture")
+  expect clerk.ask("RECORD ADA") == ada.agriculture_record
   expect clerk.ask("RECORD CHIDI") == chidis_record
   clerk.refuses("MOVE ADA AGRICULTURE AGRICULTURE", "UNKNOWN-COURSE")
   expect clerk.ask("MOVE ADA AGRICULTURE MICROBIOLOGY") == adas_move
@@ -435,10 +331,9 @@ fn move_ada_from_a_course_thats_gone(chidis_record: [Text]) {
 // This leaves Ada in Microbiology.
 fn use_the_register_and_move() {
   use_the_register()
-  write_file("rules.json", with_places(sample_rules, "MICROBIOLOGY", 2))
-  start([])
+  restart_under(with_places(sample_rules, "MICROBIOLOGY", 2))
 
-  clerk = Clerk { name: "mover" }
+  clerk = Clerk("mover")
   refuse_to_move_ada(clerk)
   move_ada_with_no_current_applicant(clerk)
   give_adas_place_to_chidi(clerk)
@@ -448,19 +343,19 @@ fn use_the_register_and_move() {
 }
 
 test "clerks move applicants on their saved grades, and the moves outlast a kill" {
-  with_server(() => {
+  with_register(() => {
     use_the_register_and_move()
     start(without_data)
-    Clerk { name: "without-data" }.refuses("MOVE ADA MICROBIOLOGY LAW", "NO-REGISTER")
+    Clerk("without-data").refuses("MOVE ADA MICROBIOLOGY LAW", "NO-REGISTER")
   })
 }
 
 test "a MOVE to a full course is refused, and the applicant keeps their place" {
-  with_server(() => {
-    admit_ada()
+  with_register(() => {
+    ada.admit()
     admit_bayo_without_adas_sitting()
-    clerk = ready_clerk("a", "CHIDI", 444)
-    clerk.accepts(["ADMIT MEDICINE"])
+    clerk = Clerk("a")
+    clerk.admit("CHIDI", "444", "MEDICINE")
     clerk.refuses("MOVE CHIDI MEDICINE MICROBIOLOGY", "FULL MICROBIOLOGY")
     expect clerk.ask("RECORD CHIDI").last() == "OK RECORD CHIDI MEDICINE"
     clerk.accepts(["MOVE BAYO MICROBIOLOGY MEDICINE", "MOVE CHIDI MEDICINE MICROBIOLOGY"])
@@ -468,9 +363,9 @@ test "a MOVE to a full course is refused, and the applicant keeps their place" {
 }
 
 test "a refused MOVE says how to see what its own applicant lacks" {
-  with_server(() => {
-    clerk = ready_clerk("a", "EFE", 4250101001)
-    clerk.accepts(["ADMIT MEDICINE"])
+  with_register(() => {
+    clerk = Clerk("a")
+    clerk.admit("EFE", "4250101001", "MEDICINE")
     clerk.accepts(["APPLICANT LOLA", "SITTING WAEC 2024 5"])
     clerk.accepts(["GRADE ENGLISH C6 MATHS C6 LITERATURE C6 HISTORY C6 CRS C6"])
     clerk.confirm()
@@ -488,8 +383,9 @@ test "a refused MOVE says how to see what its own applicant lacks" {
 }
 
 test "MOVE leaves a clerk's work alone, whether or not it's refused" {
-  with_server(() => {
-    clerk = ready_clerk("a", "BAYO", 333)
+  with_register(() => {
+    clerk = Clerk("a")
+    clerk.enter("BAYO", "333")
     clerk.accepts(["ADMIT MEDICINE", "CHECK LAW", "MOVE BAYO MEDICINE AGRICULTURE"])
     clerk.refuses("MOVE BAYO AGRICULTURE ECONOMICS", "NOT-QUALIFIED ECONOMICS")
     clerk.refuses("MOVE BAYO AGRICULTURE", "USAGE")
@@ -501,11 +397,6 @@ test "MOVE leaves a clerk's work alone, whether or not it's refused" {
 }
 
 // ## One number, spelled in several ways
-
-fn Clerk.prepare(self, applicant: Str, number: Str) {
-  @enter_spelled(applicant, number)
-  @confirm()
-}
 
 fn taken(sitting: Str, holder: Str) -> Text {
   "ERR SITTING-TAKEN {sitting} BY {holder} who was admitted with it"
@@ -519,32 +410,28 @@ fn used_from(sitting: Str) -> List<Text> {
 }
 
 fn refuse_efes_number_to_femi(clerk: Clerk) {
-  clerk.prepare("EFE", "4250101001")
-  clerk.accepts(["ADMIT MEDICINE"])
+  clerk.admit("EFE", "4250101001", "MEDICINE")
   for number in ["4250101/001", "4250101-001", "04250101001", "0-0/4250101-001"] {
-    clerk.prepare("FEMI", number)
+    clerk.enter("FEMI", number)
     expect clerk.ask("CHECK MEDICINE").last() == "OK QUALIFIED FEMI MEDICINE"
     expect clerk.ask("ADMIT MEDICINE") == [taken("WAEC 2024 {number}", "EFE")]
   }
 
   for (applicant, number) in [("FEMI", "42501010010"), ("GOZIE", "425010101")] {
-    clerk.prepare(applicant, number)
-    clerk.accepts(["ADMIT MEDICINE"])
+    clerk.admit(applicant, number, "MEDICINE")
   }
 }
 
 fn refuse_adas_number_to_hauwa(clerk: Clerk) {
-  clerk.prepare("HAUWA", "0111")
+  clerk.enter("HAUWA", "0111")
   expect clerk.ask("ADMIT MEDICINE") == [taken("WAEC 2024 0111", "ADA")]
-  clerk.accepts(["APPLICANT HAUWA", "SITTING WAEC 2023 0111"])
-  clerk.accepts(["GRADE ENGLISH C6 MATHS C6 PHYSICS C6 CHEMISTRY C6 BIOLOGY C6"])
-  clerk.confirm()
+  clerk.enter("HAUWA", "0111", year: 2023)
   clerk.accepts(["ADMIT MEDICINE"])
   expect clerk.ask("RECORD HAUWA") == used_from("WAEC 2023 0111") + ["OK RECORD HAUWA MEDICINE"]
 }
 
 fn admit_ife_on_two_spellings(clerk: Clerk) {
-  clerk.enter("IFE", 777)
+  clerk.enter("IFE", "777")
   clerk.accepts(["SITTING WAEC 2024 0777", "GRADE CIVIC C6"])
   expect clerk.ask("READBACK").filter(line => line.starts_with("SITTING "))
     == ["SITTING WAEC 2024 0777", "SITTING WAEC 2024 777"]
@@ -553,24 +440,22 @@ fn admit_ife_on_two_spellings(clerk: Clerk) {
 
 fn race_jide_against_kemi() {
   entries = [("JIDE", "88/8"), ("KEMI", "0888")]
-  clerks = entries.map(entry => Clerk { name: entry.0 })
-  for i, (applicant, number) in entries { clerks[i].prepare(applicant, number) }
-  (winner, others) = sole_winner(all_send(clerks, "ADMIT MEDICINE"))
+  clerks = entries.map(entry => Clerk(entry.0))
+  for i, (applicant, number) in entries { clerks[i].enter(applicant, number) }
+  (winner, others) = sole_winner(send_at_once(clerks.map(clerk => (clerk, "ADMIT MEDICINE"))))
   loser = if winner == "JIDE" { 1 } else { 0 }
   expect others == [taken("WAEC 2024 {entries[loser].1}", winner)]
   clerks[loser].accepts(["WITHDRAW {winner} MEDICINE", "ADMIT MEDICINE"])
 }
 
 test "a certificate wins one place, however its number is spelled" {
-  with_server(() => {
+  with_register(() => {
     use_the_register_and_move()
-    write_file("rules.json", sample_rules)
-    start([])
-    refuse_efes_number_to_femi(Clerk { name: "speller" })
+    restart_under(sample_rules)
+    refuse_efes_number_to_femi(Clerk("speller"))
 
-    kill()
-    start([])
-    clerk = Clerk { name: "restarted-speller" }
+    kill_and_restart()
+    clerk = Clerk("restarted-speller")
     refuse_adas_number_to_hauwa(clerk)
     admit_ife_on_two_spellings(clerk)
     race_jide_against_kemi()
@@ -578,11 +463,11 @@ test "a certificate wins one place, however its number is spelled" {
 }
 
 test "two spellings under one applicant are both held after a MOVE, and freed by a WITHDRAW" {
-  with_server(() => {
-    clerk = Clerk { name: "a" }
+  with_register(() => {
+    clerk = Clerk("a")
     admit_ife_on_two_spellings(clerk)
     clerk.accepts(["MOVE IFE MEDICINE AGRICULTURE"])
-    clerk.prepare("JIDE", "7-77")
+    clerk.enter("JIDE", "7-77")
     expect clerk.ask("ADMIT MEDICINE") == [taken("WAEC 2024 7-77", "IFE")]
     clerk.accepts(["WITHDRAW IFE AGRICULTURE", "ADMIT MEDICINE"])
   })
@@ -593,10 +478,10 @@ test "two spellings under one applicant are both held after a MOVE, and freed by
 const old_register = embed "../test/old_register/"
 
 test "admissions that already share a sitting stand, and hold it until all are withdrawn" {
-  with_server(() => {
+  with_register(() => {
     for (name, contents) in old_register { write_file("old/{name}", contents) }
     start(without_data + ["--data", "old"])
-    clerk = Clerk { name: "a" }
+    clerk = Clerk("a")
     expect clerk.ask("REGISTER MEDICINE")
       == ["ADMITTED MUSA", "ADMITTED NGOZI", "OK REGISTER MEDICINE 2"]
     for (applicant, number) in [("MUSA", "600"), ("NGOZI", "0600")] {
@@ -606,7 +491,7 @@ test "admissions that already share a sitting stand, and hold it until all are w
 
     expect clerk.ask("MOVE NGOZI MEDICINE MICROBIOLOGY")
       == used_from("WAEC 2024 0600") + ["OK MOVED NGOZI MEDICINE MICROBIOLOGY"]
-    clerk.prepare("OBI", "6-00")
+    clerk.enter("OBI", "6-00")
     expect clerk.ask("ADMIT MEDICINE") is [reply]
       and ["MUSA", "NGOZI"].any(holder => reply == taken("WAEC 2024 6-00", holder))
     clerk.accepts(["WITHDRAW MUSA MEDICINE"])
@@ -617,24 +502,20 @@ test "admissions that already share a sitting stand, and hold it until all are w
 
 // ## Races and failures
 
-fn ready_clerk(name: Str, applicant: Str, number: Int) -> Clerk {
-  clerk = Clerk { name }
-  clerk.enter(applicant, number)
-  clerk.confirm()
-  clerk
-}
-
 test "in any order, only one clerk gets an applicant, a sitting or a last place" {
-  with_server(() => {
-    admit_ada()
+  with_register(() => {
+    ada.admit()
     (entries, course, refusal) = each(
       ([("P", 1), ("P", 2), ("P", 3)], "MEDICINE", "ALREADY-ADMITTED"),
       ([("P", 1), ("Q", 1), ("R", 1)], "MEDICINE", "SITTING-TAKEN"),
       ([("P", 1), ("Q", 2), ("R", 3)], "MICROBIOLOGY", "FULL"),
     )
 
-    clerks = List.filled_by(3, i => ready_clerk("clerk-{i}", entries[i].0, entries[i].1))
-    (winner, others) = sole_winner(simulate(only: [], () => all_send(clerks, "ADMIT {course}")))
+    clerks = List.filled_by(3, i => Clerk("clerk-{i}"))
+    for i, (applicant, number) in entries { clerks[i].enter(applicant, "{number}") }
+    command = "ADMIT {course}"
+    lines = clerks.map(clerk => (clerk, command[..]))
+    (winner, others) = sole_winner(simulate(only: [], () => send_at_once(lines)))
     expect others.count(each => each.starts_with("ERR {refusal} ")) == 2
     expect clerks[0].ask("REGISTER {course}").filter(line => line != "ADMITTED ADA") is [only, _]
       and only == "ADMITTED {winner}"
@@ -642,11 +523,12 @@ test "in any order, only one clerk gets an applicant, a sitting or a last place"
 }
 
 test "in any order, only one clerk gets a sitting that each spells differently" {
-  with_server(() => {
+  with_register(() => {
     numbers = ["88/8", "0888", "8-88"]
-    clerks = numbers.map(number => Clerk { name: number })
-    for i, clerk in clerks { clerk.prepare("P{i}", numbers[i]) }
-    outcomes = simulate(only: [], () => all_send(clerks, "ADMIT MEDICINE"))
+    clerks = numbers.map(number => Clerk(number))
+    for i, clerk in clerks { clerk.enter("P{i}", numbers[i]) }
+    outcomes =
+      simulate(only: [], () => send_at_once(clerks.map(clerk => (clerk, "ADMIT MEDICINE"))))
     (winner, _) = sole_winner(outcomes)
     for i, outcome in outcomes {
       if winner != "P{i}" { expect outcome == taken("WAEC 2024 {numbers[i]}", winner) }
@@ -657,41 +539,43 @@ test "in any order, only one clerk gets a sitting that each spells differently" 
 }
 
 test "whatever fails, an ADMIT or a WITHDRAW that got OK is never lost" {
-  with_server(() => {
-    admit_ada()
-    clerk = ready_clerk("a", "BAYO", 333)
-    (admitted, withdrawn) = simulate(
-      () => tasks.all(
-        () => clerk.ask("ADMIT MEDICINE").last() else "",
-        () => Clerk { name: "b" }.ask("WITHDRAW ADA MICROBIOLOGY").last() else "",
-      )
-    )
+  with_register(() => {
+    ada.admit()
+    clerk = Clerk("a")
+    clerk.enter("BAYO", "333")
+    other = Clerk("b")
+    outcomes = simulate(() => send_at_once([
+      (clerk, "ADMIT MEDICINE"),
+      (other, "WITHDRAW ADA MICROBIOLOGY"),
+    ]))
+    (admitted, withdrawn) = (outcomes[0], outcomes[1])
 
     // A later save mustn't be built on one that failed.
-    ready_clerk("c", "CHIDI", 444).accepts(["ADMIT AGRICULTURE"])
+    Clerk("c").admit("CHIDI", "444", "AGRICULTURE")
     power_loss()
     start([])
 
-    reader = Clerk { name: "d" }
+    reader = Clerk("d")
     reader.accepts(["RECORD CHIDI"])
     if admitted.starts_with("OK ") { reader.accepts(["RECORD BAYO"]) }
     if withdrawn.starts_with("OK ") { reader.refuses("RECORD ADA", "NOT-ADMITTED ADA") }
-    for reply in [admitted, withdrawn].filter(reply => reply.starts_with("ERR ")) {
+    for reply in outcomes.filter(reply => reply.starts_with("ERR ")) {
       expect reply.starts_with("ERR NOT-SAVED ")
     }
   })
 }
 
 test "in any order, only one of two MOVEs and an ADMIT gets a last place" {
-  with_server(() => {
-    admit_ada()
-    ready_clerk("p", "P", 1).accepts(["ADMIT MEDICINE"])
-    ready_clerk("q", "Q", 2).accepts(["ADMIT MEDICINE"])
-    clerk = ready_clerk("at-once-0", "R", 3)
+  with_register(() => {
+    ada.admit()
+    clerk = Clerk("a")
+    clerk.admit("P", "1", "MEDICINE")
+    clerk.admit("Q", "2", "MEDICINE")
+    clerk.enter("R", "3")
     outcomes = simulate(only: [], () => send_at_once([
-      "ADMIT MICROBIOLOGY",
-      "MOVE P MEDICINE MICROBIOLOGY",
-      "MOVE Q MEDICINE MICROBIOLOGY",
+      (clerk, "ADMIT MICROBIOLOGY"),
+      (Clerk("b"), "MOVE P MEDICINE MICROBIOLOGY"),
+      (Clerk("c"), "MOVE Q MEDICINE MICROBIOLOGY"),
     ]))
 
     expect outcomes.count(each => each.starts_with("OK ")) == 1
@@ -705,50 +589,51 @@ test "in any order, only one of two MOVEs and an ADMIT gets a last place" {
 }
 
 test "in any order, only one clerk takes an applicant off a course" {
-  with_server(() => {
-    ready_clerk("a", "P", 1).accepts(["ADMIT MEDICINE"])
+  with_register(() => {
+    Clerk("a").admit("P", "1", "MEDICINE")
     outcomes = simulate(only: [], () => send_at_once([
-      "MOVE P MEDICINE AGRICULTURE",
-      "MOVE P MEDICINE MICROBIOLOGY",
-      "WITHDRAW P MEDICINE",
+      (Clerk("b"), "MOVE P MEDICINE AGRICULTURE"),
+      (Clerk("c"), "MOVE P MEDICINE MICROBIOLOGY"),
+      (Clerk("d"), "WITHDRAW P MEDICINE"),
     ]))
 
     expect outcomes.count(each => each.starts_with("ERR NOT-ADMITTED P ")) == 2
     winner = outcomes.find_where(each => each.starts_with("OK ")) else panic("{outcomes}")
     left = ["OK RECORD P AGRICULTURE", "OK RECORD P MICROBIOLOGY", "ERR NOT-ADMITTED P "][winner]
-    expect Clerk { name: "b" }.ask("RECORD P").last() is some(last) and last.starts_with(left)
+    expect Clerk("reader").ask("RECORD P").last() is some(last) and last.starts_with(left)
   })
 }
 
 test "whatever fails, a MOVE happens whole or not at all, and one that got OK is never lost" {
-  with_server(() => {
-    admit_ada()
-    mover = Clerk { name: "ada's" }
-    reply = simulate(() => mover.ask("MOVE ADA MICROBIOLOGY AGRICULTURE").last() else "")
+  with_register(() => {
+    ada.admit()
+    mover = Clerk("a")
+    reply = simulate(() => mover.ask("MOVE ADA MICROBIOLOGY AGRICULTURE", long_wait).last() else "")
     if reply.starts_with("ERR ") { expect reply == not_saved }
 
     // A later save mustn't be built on one that failed.
-    ready_clerk("b", "CHIDI", 444).accepts(["ADMIT MEDICINE"])
+    Clerk("b").admit("CHIDI", "444", "MEDICINE")
     power_loss()
     start([])
 
-    reader = Clerk { name: "c" }
+    reader = Clerk("c")
     record = reader.ask("RECORD ADA")
-    has_moved = reply.starts_with("OK ") or record != adas_record
-    if has_moved { expect record == adas_agriculture_record }
+    has_moved = reply.starts_with("OK ") or record != ada.microbiology_record
+    if has_moved { expect record == ada.agriculture_record }
     expect reader.ask("REGISTER AGRICULTURE").has("ADMITTED ADA") == has_moved
     expect reader.ask("REGISTER MICROBIOLOGY").has("ADMITTED ADA") == not has_moved
     reader.accepts(["RECALL ADA"])
-    expect reader.ask("READBACK") == adas_read_back
+    expect reader.ask("READBACK") == ada.read_back
   })
 }
 
 const not_saved = "ERR NOT-SAVED that may not have been saved, so look with RECORD"
 
 test "after a save that may have failed, RECORD shows what a restart would" {
-  with_server(() => {
-    admit_ada()
-    clerk = ready_clerk("a", "BAYO", 333)
+  with_register(() => {
+    ada.admit()
+    clerk = Clerk("a")
+    clerk.enter("BAYO", "333")
     (line, applicant) = each(
       ("ADMIT MEDICINE", "BAYO"),
       ("WITHDRAW ADA MICROBIOLOGY", "ADA"),
@@ -756,44 +641,45 @@ test "after a save that may have failed, RECORD shows what a restart would" {
     )
 
     set_disk_fault(each(DiskFault.full, DiskFault.error))
-    expect clerk.ask(line) == [not_saved]
+    expect clerk.ask(line, long_wait) == [not_saved]
     clerk.refuses("ADMIT LAW", "NOT-QUALIFIED LAW")
     clerk.refuses("WITHDRAW ADA LAW", "NOT-ADMITTED ADA")
     clerk.refuses("MOVE ADA MICROBIOLOGY LAW", "NOT-QUALIFIED LAW")
     seen = clerk.ask("RECORD {applicant}")
 
     set_disk_fault(:ok)
-    kill()
-    start([])
-    expect Clerk { name: "b" }.ask("RECORD {applicant}") == seen
+    kill_and_restart()
+    expect Clerk("b").ask("RECORD {applicant}") == seen
   })
 }
 
 test "the OK for a save doesn't wait for the lines that were sent after it" {
-  with_server(() => {
-    clerk = ready_clerk("a", "BAYO", 333)
+  with_register(() => {
+    clerk = Clerk("a")
+    clerk.enter("BAYO", "333")
     set_disk_fault(:slow(2s))
-    expect clerk.ask("ADMIT MEDICINE\nWITHDRAW BAYO MEDICINE").last() == "OK ADMITTED BAYO MEDICINE"
+    expect clerk.ask("ADMIT MEDICINE\nWITHDRAW BAYO MEDICINE", long_wait).last()
+      == "OK ADMITTED BAYO MEDICINE"
   })
 }
 
 test "nor does the OK for a MOVE" {
-  with_server(() => {
-    admit_ada()
+  with_register(() => {
+    ada.admit()
     set_disk_fault(:slow(2s))
     lines = "MOVE ADA MICROBIOLOGY AGRICULTURE\nWITHDRAW ADA AGRICULTURE"
-    expect Clerk { name: "ada's" }.ask(lines).last() == "OK MOVED ADA MICROBIOLOGY AGRICULTURE"
+    expect Clerk("a").ask(lines, long_wait).last() == "OK MOVED ADA MICROBIOLOGY AGRICULTURE"
   })
 }
 
 // A long address may arrive in pieces, and its first one doesn't show that it's HTTP.
 test "a web page can't have a browser send a command" {
-  with_server(() => {
-    admit_ada()
+  with_register(() => {
+    ada.admit()
     _ = write_bytes("browser", "POST /{"a".repeat(each(0, 2000, 100_000))}", 1s)
     request = " HTTP/1.1\r\nHost: office\r\n\r\nWITHDRAW ADA MICROBIOLOGY\r\n"
     _ = write_bytes("browser", request, 1s)
-    expect Clerk { name: "a" }.ask("RECORD ADA") == adas_record
+    expect Clerk("a").ask("RECORD ADA") == ada.microbiology_record
   })
 }
 
@@ -806,12 +692,11 @@ fn play_days(seed: u64, days: Int) -> List<Text> {
     var courses = drawn.courses(edit rng)
     _ = courses.remove(rng.below(courses.size))
     write_file("rules.json", drawn.rules_file(courses))
-    kill()
-    start([])
+    kill_and_restart()
 
+    clerks = List.filled_by(2, i => Clerk("clerk-{i}-on-{day}", university: "Drawn"))
     outcomes += dialogue.play_together(edit rng, edit shared, courses, (clerk, line) => {
-      reply = write_bytes("clerk-{clerk}-on-{day}", "{line}\r\n", 5s).bytes().utf8_lossy()
-      copy reply.trim_prefix("OK READY Drawn\r\n")
+      clerks[clerk].send("{line}\r\n")
     })
   }
 
@@ -819,11 +704,11 @@ fn play_days(seed: u64, days: Int) -> List<Text> {
 }
 
 test "clerks who share a register agree with the model" (seed: u64) {
-  with_server(() => _ = play_days(seed, 3))
+  with_register(() => _ = play_days(seed, 3))
 }
 
 test "those dialogues reach each of the register's replies" {
-  with_server(() => {
+  with_register(() => {
     outcomes = play_days(1, 60)
     accepted = ["ADMITTED", "RECORD", "REGISTER", "WITHDRAWN", "RECALLED"]
     refused = ["ALREADY-ADMITTED", "NOT-QUALIFIED", "SITTING-TAKEN", "FULL", "NOT-ADMITTED"]
