@@ -88,3 +88,7 @@ pub fn Clerk.admit(self, applicant: Str, number: Str, course: Str) {
 pub fn send_at_once(lines: [(Clerk, Str)]) -> List<Text> {
   tasks.map(lines, ((clerk, line)) => clerk.ask(line, long_wait).last() else "")
 }
+
+pub fn sitting_taken(sitting: Str, holder: Str) -> Text {
+  "ERR SITTING-TAKEN {sitting} BY {holder} who was admitted with it"
+}

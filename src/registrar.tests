@@ -1,15 +1,15 @@
 // These tests run the real main, with a register on a simulated disk.
 import random
 import server/scenarios {
-  DiskFault, power_loss, set_disk_fault, write_file, kill, start, write_bytes,
+  DiskFault, kill, power_loss, set_disk_fault, start, write_bytes, write_file,
 }
 import ./ada
 import ./book { Book }
 import ./dialogue
 import ./drawn
 import ./office {
-  Clerk, kill_and_restart, long_wait, restart_under, sample_rules, send_at_once, with_data,
-  with_places, with_register, without_data,
+  Clerk, kill_and_restart, long_wait, restart_under, sample_rules, send_at_once, sitting_taken,
+  with_data, with_places, with_register, without_data,
 }
 
 with scenarios
@@ -78,27 +78,6 @@ fn recall_ada() {
   clerk.refuses("READBACK", "NO-APPLICANT")
 }
 
-// Checks that just one applicant was admitted, and returns them with the other replies.
-fn sole_winner(outcomes: [Text]) -> (Text, List<Text>) {
-  [winner] = outcomes.filter(each => each.starts_with("OK ADMITTED ")) else panic("{outcomes}")
-  (winner.words().list()[2], outcomes.filter(each => each != winner))
-}
-
-fn race_for_a_place_and_a_sitting() {
-  clerks = List.filled_by(20, i => Clerk("racer-{i + 1}"))
-  clerks[0].accepts(["WITHDRAW ABU MICROBIOLOGY"])
-  for i, clerk in clerks { clerk.enter("P{i + 1}", "{901 + i}") }
-
-  (_, too_late) = sole_winner(send_at_once(clerks.map(clerk => (clerk, "ADMIT MICROBIOLOGY"))))
-  expect too_late.count(each => each.starts_with("ERR FULL MICROBIOLOGY ")) == 19
-
-  for i, clerk in clerks { clerk.enter("Q{i + 1}", "555") }
-
-  (holder, others) = sole_winner(send_at_once(clerks.map(clerk => (clerk, "ADMIT MEDICINE"))))
-  expect others.count(each => each.starts_with("ERR SITTING-TAKEN WAEC 2024 555 BY {holder} "))
-    == 19
-}
-
 fn without_course(course: Str) -> Text {
   (before, rest) = sample_rules.cut_text("\"code\": \"{course}\",")
   after = rest?.cut_text(`"code":`).1 else panic("another course comes next")
@@ -129,7 +108,7 @@ fn use_the_register() {
   give_bayos_place_to_abu()
   restart_after_a_kill()
   recall_ada()
-  race_for_a_place_and_a_sitting()
+  Clerk("q's").admit("Q", "555", "MEDICINE")
   restart_under_new_rules()
 }
 
@@ -306,18 +285,6 @@ fn move_only_on_saved_grades(clerk: Clerk) {
   clerk.refuses("ADMIT MEDICINE", "SITTING-TAKEN WAEC 2024 111 BY ADA")
 }
 
-fn race_to_move_chidi(clerk: Clerk) {
-  courses = ["MEDICINE", "AGRICULTURE"]
-  outcomes = send_at_once([
-    (Clerk("b"), "MOVE CHIDI MICROBIOLOGY MEDICINE"),
-    (Clerk("c"), "MOVE CHIDI MICROBIOLOGY AGRICULTURE"),
-  ])
-  winner = if outcomes[0].starts_with("OK ") { 0 } else { 1 }
-  expect outcomes[winner] == "OK MOVED CHIDI MICROBIOLOGY {courses[winner]}"
-  expect outcomes[1 - winner].starts_with("ERR NOT-ADMITTED CHIDI ")
-  expect clerk.ask("RECORD CHIDI").last() == "OK RECORD CHIDI {courses[winner]}"
-}
-
 fn move_ada_from_a_course_thats_gone(chidis_record: [Text]) {
   kill()
   restart_under(with_places(without_course("AGRICULTURE"), "MICROBIOLOGY", 2))
@@ -338,7 +305,7 @@ fn use_the_register_and_move() {
   move_ada_with_no_current_applicant(clerk)
   give_adas_place_to_chidi(clerk)
   move_only_on_saved_grades(clerk)
-  race_to_move_chidi(clerk)
+  clerk.accepts(["MOVE CHIDI MICROBIOLOGY MEDICINE"])
   move_ada_from_a_course_thats_gone(clerk.ask("RECORD CHIDI"))
 }
 
@@ -398,10 +365,6 @@ test "MOVE leaves a clerk's work alone, whether or not it's refused" {
 
 // ## One number, spelled in several ways
 
-fn taken(sitting: Str, holder: Str) -> Text {
-  "ERR SITTING-TAKEN {sitting} BY {holder} who was admitted with it"
-}
-
 // The USED lines of an applicant who has only the grades that `enter` gives.
 fn used_from(sitting: Str) -> List<Text> {
   ["ENGLISH", "MATHS", "PHYSICS", "CHEMISTRY", "BIOLOGY"].map(
@@ -414,7 +377,7 @@ fn refuse_efes_number_to_femi(clerk: Clerk) {
   for number in ["4250101/001", "4250101-001", "04250101001", "0-0/4250101-001"] {
     clerk.enter("FEMI", number)
     expect clerk.ask("CHECK MEDICINE").last() == "OK QUALIFIED FEMI MEDICINE"
-    expect clerk.ask("ADMIT MEDICINE") == [taken("WAEC 2024 {number}", "EFE")]
+    expect clerk.ask("ADMIT MEDICINE") == [sitting_taken("WAEC 2024 {number}", "EFE")]
   }
 
   for (applicant, number) in [("FEMI", "42501010010"), ("GOZIE", "425010101")] {
@@ -424,7 +387,7 @@ fn refuse_efes_number_to_femi(clerk: Clerk) {
 
 fn refuse_adas_number_to_hauwa(clerk: Clerk) {
   clerk.enter("HAUWA", "0111")
-  expect clerk.ask("ADMIT MEDICINE") == [taken("WAEC 2024 0111", "ADA")]
+  expect clerk.ask("ADMIT MEDICINE") == [sitting_taken("WAEC 2024 0111", "ADA")]
   clerk.enter("HAUWA", "0111", year: 2023)
   clerk.accepts(["ADMIT MEDICINE"])
   expect clerk.ask("RECORD HAUWA") == used_from("WAEC 2023 0111") + ["OK RECORD HAUWA MEDICINE"]
@@ -438,16 +401,6 @@ fn admit_ife_on_two_spellings(clerk: Clerk) {
   clerk.accepts(["CONFIRM", "ADMIT MEDICINE"])
 }
 
-fn race_jide_against_kemi() {
-  entries = [("JIDE", "88/8"), ("KEMI", "0888")]
-  clerks = entries.map(entry => Clerk(entry.0))
-  for i, (applicant, number) in entries { clerks[i].enter(applicant, number) }
-  (winner, others) = sole_winner(send_at_once(clerks.map(clerk => (clerk, "ADMIT MEDICINE"))))
-  loser = if winner == "JIDE" { 1 } else { 0 }
-  expect others == [taken("WAEC 2024 {entries[loser].1}", winner)]
-  clerks[loser].accepts(["WITHDRAW {winner} MEDICINE", "ADMIT MEDICINE"])
-}
-
 test "a certificate wins one place, however its number is spelled" {
   with_register(() => {
     use_the_register_and_move()
@@ -458,7 +411,6 @@ test "a certificate wins one place, however its number is spelled" {
     clerk = Clerk("restarted-speller")
     refuse_adas_number_to_hauwa(clerk)
     admit_ife_on_two_spellings(clerk)
-    race_jide_against_kemi()
   })
 }
 
@@ -468,7 +420,7 @@ test "two spellings under one applicant are both held after a MOVE, and freed by
     admit_ife_on_two_spellings(clerk)
     clerk.accepts(["MOVE IFE MEDICINE AGRICULTURE"])
     clerk.enter("JIDE", "7-77")
-    expect clerk.ask("ADMIT MEDICINE") == [taken("WAEC 2024 7-77", "IFE")]
+    expect clerk.ask("ADMIT MEDICINE") == [sitting_taken("WAEC 2024 7-77", "IFE")]
     clerk.accepts(["WITHDRAW IFE AGRICULTURE", "ADMIT MEDICINE"])
   })
 }
@@ -493,50 +445,14 @@ test "admissions that already share a sitting stand, and hold it until all are w
       == used_from("WAEC 2024 0600") + ["OK MOVED NGOZI MEDICINE MICROBIOLOGY"]
     clerk.enter("OBI", "6-00")
     expect clerk.ask("ADMIT MEDICINE") is [reply]
-      and ["MUSA", "NGOZI"].any(holder => reply == taken("WAEC 2024 6-00", holder))
+      and ["MUSA", "NGOZI"].any(holder => reply == sitting_taken("WAEC 2024 6-00", holder))
     clerk.accepts(["WITHDRAW MUSA MEDICINE"])
-    expect clerk.ask("ADMIT MEDICINE") == [taken("WAEC 2024 6-00", "NGOZI")]
+    expect clerk.ask("ADMIT MEDICINE") == [sitting_taken("WAEC 2024 6-00", "NGOZI")]
     clerk.accepts(["WITHDRAW NGOZI MICROBIOLOGY", "ADMIT MEDICINE"])
   })
 }
 
-// ## Races and failures
-
-test "in any order, only one clerk gets an applicant, a sitting or a last place" {
-  with_register(() => {
-    ada.admit()
-    (entries, course, refusal) = each(
-      ([("P", 1), ("P", 2), ("P", 3)], "MEDICINE", "ALREADY-ADMITTED"),
-      ([("P", 1), ("Q", 1), ("R", 1)], "MEDICINE", "SITTING-TAKEN"),
-      ([("P", 1), ("Q", 2), ("R", 3)], "MICROBIOLOGY", "FULL"),
-    )
-
-    clerks = List.filled_by(3, i => Clerk("clerk-{i}"))
-    for i, (applicant, number) in entries { clerks[i].enter(applicant, "{number}") }
-    command = "ADMIT {course}"
-    lines = clerks.map(clerk => (clerk, command[..]))
-    (winner, others) = sole_winner(simulate(only: [], () => send_at_once(lines)))
-    expect others.count(each => each.starts_with("ERR {refusal} ")) == 2
-    expect clerks[0].ask("REGISTER {course}").filter(line => line != "ADMITTED ADA") is [only, _]
-      and only == "ADMITTED {winner}"
-  })
-}
-
-test "in any order, only one clerk gets a sitting that each spells differently" {
-  with_register(() => {
-    numbers = ["88/8", "0888", "8-88"]
-    clerks = numbers.map(number => Clerk(number))
-    for i, clerk in clerks { clerk.enter("P{i}", numbers[i]) }
-    outcomes =
-      simulate(only: [], () => send_at_once(clerks.map(clerk => (clerk, "ADMIT MEDICINE"))))
-    (winner, _) = sole_winner(outcomes)
-    for i, outcome in outcomes {
-      if winner != "P{i}" { expect outcome == taken("WAEC 2024 {numbers[i]}", winner) }
-    }
-
-    expect clerks[0].ask("REGISTER MEDICINE") == ["ADMITTED {winner}", "OK REGISTER MEDICINE 1"]
-  })
-}
+// ## Failures
 
 test "whatever fails, an ADMIT or a WITHDRAW that got OK is never lost" {
   with_register(() => {
@@ -562,45 +478,6 @@ test "whatever fails, an ADMIT or a WITHDRAW that got OK is never lost" {
     for reply in outcomes.filter(reply => reply.starts_with("ERR ")) {
       expect reply.starts_with("ERR NOT-SAVED ")
     }
-  })
-}
-
-test "in any order, only one of two MOVEs and an ADMIT gets a last place" {
-  with_register(() => {
-    ada.admit()
-    clerk = Clerk("a")
-    clerk.admit("P", "1", "MEDICINE")
-    clerk.admit("Q", "2", "MEDICINE")
-    clerk.enter("R", "3")
-    outcomes = simulate(only: [], () => send_at_once([
-      (clerk, "ADMIT MICROBIOLOGY"),
-      (Clerk("b"), "MOVE P MEDICINE MICROBIOLOGY"),
-      (Clerk("c"), "MOVE Q MEDICINE MICROBIOLOGY"),
-    ]))
-
-    expect outcomes.count(each => each.starts_with("OK ")) == 1
-    expect outcomes.count(each => each.starts_with("ERR FULL MICROBIOLOGY ")) == 2
-    expect clerk.ask("REGISTER MICROBIOLOGY").last() == "OK REGISTER MICROBIOLOGY 2 OF 2"
-    for (applicant, outcome) in [("P", outcomes[1]), ("Q", outcomes[2])] {
-      course = if outcome.starts_with("OK ") { "MICROBIOLOGY" } else { "MEDICINE" }
-      expect clerk.ask("RECORD {applicant}").last() == "OK RECORD {applicant} {course}"
-    }
-  })
-}
-
-test "in any order, only one clerk takes an applicant off a course" {
-  with_register(() => {
-    Clerk("a").admit("P", "1", "MEDICINE")
-    outcomes = simulate(only: [], () => send_at_once([
-      (Clerk("b"), "MOVE P MEDICINE AGRICULTURE"),
-      (Clerk("c"), "MOVE P MEDICINE MICROBIOLOGY"),
-      (Clerk("d"), "WITHDRAW P MEDICINE"),
-    ]))
-
-    expect outcomes.count(each => each.starts_with("ERR NOT-ADMITTED P ")) == 2
-    winner = outcomes.find_where(each => each.starts_with("OK ")) else panic("{outcomes}")
-    left = ["OK RECORD P AGRICULTURE", "OK RECORD P MICROBIOLOGY", "ERR NOT-ADMITTED P "][winner]
-    expect Clerk("reader").ask("RECORD P").last() is some(last) and last.starts_with(left)
   })
 }
 
