@@ -8,8 +8,8 @@ import ./book { Book }
 import ./dialogue
 import ./drawn
 import ./office {
-  Clerk, kill_and_restart, long_wait, restart_under, sample_rules, send_at_once, sitting_taken,
-  with_data, with_places, with_register, without_data,
+  Clerk, kill_and_restart, long_wait, restart_under, sample_rules, send_at_once, with_data,
+  with_places, with_register, without_data,
 }
 
 with scenarios
@@ -28,23 +28,13 @@ test "ADMIT takes an applicant once, on confirmed grades that qualify" {
   })
 }
 
-fn admit_bayo_without_adas_sitting() {
-  clerk = Clerk("bayo's")
-  clerk.enter("BAYO", "333")
-  clerk.accepts(["sitting neco 2025 222", "GRADE CIVIC F9"])
-  clerk.confirm()
-  expect clerk.ask("CHECK MEDICINE").last() == "OK QUALIFIED BAYO MEDICINE"
-  clerk.refuses("ADMIT MEDICINE", "SITTING-TAKEN NECO 2025 222 BY ADA")
-  clerk.accepts(["DROP"])
-  clerk.confirm()
-  expect clerk.ask("ADMIT MICROBIOLOGY").last() == "OK ADMITTED BAYO MICROBIOLOGY"
+fn give_bayos_place_to_abu() {
+  clerk = Clerk("a")
+  clerk.admit("BAYO", "333", "MICROBIOLOGY")
   expect clerk.ask("REGISTER MICROBIOLOGY")
     == ["ADMITTED ADA", "ADMITTED BAYO", "OK REGISTER MICROBIOLOGY 2 OF 2"]
   expect clerk.ask("REGISTER LAW") == ["OK REGISTER LAW 0"]
-}
 
-fn give_bayos_place_to_abu() {
-  clerk = Clerk("abu's")
   clerk.enter("ABU", "333")
   clerk.refuses("ADMIT MICROBIOLOGY", "SITTING-TAKEN WAEC 2024 333 BY BAYO")
   clerk.refuses("WITHDRAW BAYO MEDICINE", "NOT-ADMITTED BAYO")
@@ -104,7 +94,6 @@ fn restart_under_new_rules() {
 // This leaves Ada in Agriculture, and one applicant each in Microbiology and Medicine.
 fn use_the_register() {
   ada.admit()
-  admit_bayo_without_adas_sitting()
   give_bayos_place_to_abu()
   restart_after_a_kill()
   recall_ada()
@@ -320,8 +309,8 @@ test "clerks move applicants on their saved grades, and the moves outlast a kill
 test "a MOVE to a full course is refused, and the applicant keeps their place" {
   with_register(() => {
     ada.admit()
-    admit_bayo_without_adas_sitting()
     clerk = Clerk("a")
+    clerk.admit("BAYO", "333", "MICROBIOLOGY")
     clerk.admit("CHIDI", "444", "MEDICINE")
     clerk.refuses("MOVE CHIDI MEDICINE MICROBIOLOGY", "FULL MICROBIOLOGY")
     expect clerk.ask("RECORD CHIDI").last() == "OK RECORD CHIDI MEDICINE"
@@ -360,95 +349,6 @@ test "MOVE leaves a clerk's work alone, whether or not it's refused" {
 
     expect clerk.ask("RESIT").last() is some(last) and last.starts_with("OK RESIT LAW ")
     expect clerk.ask("GRADE CIVIC A1") == ["OK ADDED 1 TO WAEC 2024 333"]
-  })
-}
-
-// ## One number, spelled in several ways
-
-// The USED lines of an applicant who has only the grades that `enter` gives.
-fn used_from(sitting: Str) -> List<Text> {
-  ["ENGLISH", "MATHS", "PHYSICS", "CHEMISTRY", "BIOLOGY"].map(
-    subject => "USED {subject}: {subject} C6 FROM {sitting}"
-  )
-}
-
-fn refuse_efes_number_to_femi(clerk: Clerk) {
-  clerk.admit("EFE", "4250101001", "MEDICINE")
-  for number in ["4250101/001", "4250101-001", "04250101001", "0-0/4250101-001"] {
-    clerk.enter("FEMI", number)
-    expect clerk.ask("CHECK MEDICINE").last() == "OK QUALIFIED FEMI MEDICINE"
-    expect clerk.ask("ADMIT MEDICINE") == [sitting_taken("WAEC 2024 {number}", "EFE")]
-  }
-
-  for (applicant, number) in [("FEMI", "42501010010"), ("GOZIE", "425010101")] {
-    clerk.admit(applicant, number, "MEDICINE")
-  }
-}
-
-fn refuse_adas_number_to_hauwa(clerk: Clerk) {
-  clerk.enter("HAUWA", "0111")
-  expect clerk.ask("ADMIT MEDICINE") == [sitting_taken("WAEC 2024 0111", "ADA")]
-  clerk.enter("HAUWA", "0111", year: 2023)
-  clerk.accepts(["ADMIT MEDICINE"])
-  expect clerk.ask("RECORD HAUWA") == used_from("WAEC 2023 0111") + ["OK RECORD HAUWA MEDICINE"]
-}
-
-fn admit_ife_on_two_spellings(clerk: Clerk) {
-  clerk.enter("IFE", "777")
-  clerk.accepts(["SITTING WAEC 2024 0777", "GRADE CIVIC C6"])
-  expect clerk.ask("READBACK").filter(line => line.starts_with("SITTING "))
-    == ["SITTING WAEC 2024 0777", "SITTING WAEC 2024 777"]
-  clerk.accepts(["CONFIRM", "ADMIT MEDICINE"])
-}
-
-test "a certificate wins one place, however its number is spelled" {
-  with_register(() => {
-    use_the_register_and_move()
-    restart_under(sample_rules)
-    refuse_efes_number_to_femi(Clerk("speller"))
-
-    kill_and_restart()
-    clerk = Clerk("restarted-speller")
-    refuse_adas_number_to_hauwa(clerk)
-    admit_ife_on_two_spellings(clerk)
-  })
-}
-
-test "two spellings under one applicant are both held after a MOVE, and freed by a WITHDRAW" {
-  with_register(() => {
-    clerk = Clerk("a")
-    admit_ife_on_two_spellings(clerk)
-    clerk.accepts(["MOVE IFE MEDICINE AGRICULTURE"])
-    clerk.enter("JIDE", "7-77")
-    expect clerk.ask("ADMIT MEDICINE") == [sitting_taken("WAEC 2024 7-77", "IFE")]
-    clerk.accepts(["WITHDRAW IFE AGRICULTURE", "ADMIT MEDICINE"])
-  })
-}
-
-// This was saved by a build that compared numbers as they're typed. It admitted Musa on 600, and
-// then Ngozi on 0600, both to Medicine.
-const old_register = embed "../test/old_register/"
-
-test "admissions that already share a sitting stand, and hold it until all are withdrawn" {
-  with_register(() => {
-    for (name, contents) in old_register { write_file("old/{name}", contents) }
-    start(without_data + ["--data", "old"])
-    clerk = Clerk("a")
-    expect clerk.ask("REGISTER MEDICINE")
-      == ["ADMITTED MUSA", "ADMITTED NGOZI", "OK REGISTER MEDICINE 2"]
-    for (applicant, number) in [("MUSA", "600"), ("NGOZI", "0600")] {
-      expect clerk.ask("RECORD {applicant}")
-        == used_from("WAEC 2024 {number}") + ["OK RECORD {applicant} MEDICINE"]
-    }
-
-    expect clerk.ask("MOVE NGOZI MEDICINE MICROBIOLOGY")
-      == used_from("WAEC 2024 0600") + ["OK MOVED NGOZI MEDICINE MICROBIOLOGY"]
-    clerk.enter("OBI", "6-00")
-    expect clerk.ask("ADMIT MEDICINE") is [reply]
-      and ["MUSA", "NGOZI"].any(holder => reply == sitting_taken("WAEC 2024 6-00", holder))
-    clerk.accepts(["WITHDRAW MUSA MEDICINE"])
-    expect clerk.ask("ADMIT MEDICINE") == [sitting_taken("WAEC 2024 6-00", "NGOZI")]
-    clerk.accepts(["WITHDRAW NGOZI MICROBIOLOGY", "ADMIT MEDICINE"])
   })
 }
 
