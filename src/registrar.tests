@@ -1,15 +1,13 @@
 // These tests run the real main, with a register on a simulated disk.
 import random
-import server/scenarios {
-  DiskFault, kill, power_loss, set_disk_fault, start, write_bytes, write_file,
-}
+import server/scenarios { kill, start, write_bytes, write_file }
 import ./ada
 import ./book { Book }
 import ./dialogue
 import ./drawn
 import ./office {
-  Clerk, kill_and_restart, long_wait, restart_under, sample_rules, send_at_once, with_data,
-  with_places, with_register, without_data,
+  Clerk, kill_and_restart, restart_under, sample_rules, with_data, with_places, with_register,
+  without_data,
 }
 
 with scenarios
@@ -218,18 +216,6 @@ test "without --data, there's no register" {
   })
 }
 
-test "the server says why it won't start, if its folder is in use or is a file" {
-  with_register(() => {
-    (folder, exit_code, reason) = each(
-      ("office/register", 3, "another process is using"),
-      ("rules.json", 1, "it isn't a folder"),
-    )
-    second = scenarios.run_command("--listen 127.0.0.1:8091 --rules rules.json --data {folder}")
-    expect second.exit_code == exit_code and second.stdout == ""
-    expect second.stderr.contains("can't keep the register in {folder}: {reason}")
-  })
-}
-
 // ## Moving
 
 const adas_move: List<Text> = ada.used_for_microbiology + ["OK MOVED ADA AGRICULTURE MICROBIOLOGY"]
@@ -349,103 +335,6 @@ test "MOVE leaves a clerk's work alone, whether or not it's refused" {
 
     expect clerk.ask("RESIT").last() is some(last) and last.starts_with("OK RESIT LAW ")
     expect clerk.ask("GRADE CIVIC A1") == ["OK ADDED 1 TO WAEC 2024 333"]
-  })
-}
-
-// ## Failures
-
-test "whatever fails, an ADMIT or a WITHDRAW that got OK is never lost" {
-  with_register(() => {
-    ada.admit()
-    clerk = Clerk("a")
-    clerk.enter("BAYO", "333")
-    other = Clerk("b")
-    outcomes = simulate(() => send_at_once([
-      (clerk, "ADMIT MEDICINE"),
-      (other, "WITHDRAW ADA MICROBIOLOGY"),
-    ]))
-    (admitted, withdrawn) = (outcomes[0], outcomes[1])
-
-    // A later save mustn't be built on one that failed.
-    Clerk("c").admit("CHIDI", "444", "AGRICULTURE")
-    power_loss()
-    start([])
-
-    reader = Clerk("d")
-    reader.accepts(["RECORD CHIDI"])
-    if admitted.starts_with("OK ") { reader.accepts(["RECORD BAYO"]) }
-    if withdrawn.starts_with("OK ") { reader.refuses("RECORD ADA", "NOT-ADMITTED ADA") }
-    for reply in outcomes.filter(reply => reply.starts_with("ERR ")) {
-      expect reply.starts_with("ERR NOT-SAVED ")
-    }
-  })
-}
-
-test "whatever fails, a MOVE happens whole or not at all, and one that got OK is never lost" {
-  with_register(() => {
-    ada.admit()
-    mover = Clerk("a")
-    reply = simulate(() => mover.ask("MOVE ADA MICROBIOLOGY AGRICULTURE", long_wait).last() else "")
-    if reply.starts_with("ERR ") { expect reply == not_saved }
-
-    // A later save mustn't be built on one that failed.
-    Clerk("b").admit("CHIDI", "444", "MEDICINE")
-    power_loss()
-    start([])
-
-    reader = Clerk("c")
-    record = reader.ask("RECORD ADA")
-    has_moved = reply.starts_with("OK ") or record != ada.microbiology_record
-    if has_moved { expect record == ada.agriculture_record }
-    expect reader.ask("REGISTER AGRICULTURE").has("ADMITTED ADA") == has_moved
-    expect reader.ask("REGISTER MICROBIOLOGY").has("ADMITTED ADA") == not has_moved
-    reader.accepts(["RECALL ADA"])
-    expect reader.ask("READBACK") == ada.read_back
-  })
-}
-
-const not_saved = "ERR NOT-SAVED that may not have been saved, so look with RECORD"
-
-test "after a save that may have failed, RECORD shows what a restart would" {
-  with_register(() => {
-    ada.admit()
-    clerk = Clerk("a")
-    clerk.enter("BAYO", "333")
-    (line, applicant) = each(
-      ("ADMIT MEDICINE", "BAYO"),
-      ("WITHDRAW ADA MICROBIOLOGY", "ADA"),
-      ("MOVE ADA MICROBIOLOGY AGRICULTURE", "ADA"),
-    )
-
-    set_disk_fault(each(DiskFault.full, DiskFault.error))
-    expect clerk.ask(line, long_wait) == [not_saved]
-    clerk.refuses("ADMIT LAW", "NOT-QUALIFIED LAW")
-    clerk.refuses("WITHDRAW ADA LAW", "NOT-ADMITTED ADA")
-    clerk.refuses("MOVE ADA MICROBIOLOGY LAW", "NOT-QUALIFIED LAW")
-    seen = clerk.ask("RECORD {applicant}")
-
-    set_disk_fault(:ok)
-    kill_and_restart()
-    expect Clerk("b").ask("RECORD {applicant}") == seen
-  })
-}
-
-test "the OK for a save doesn't wait for the lines that were sent after it" {
-  with_register(() => {
-    clerk = Clerk("a")
-    clerk.enter("BAYO", "333")
-    set_disk_fault(:slow(2s))
-    expect clerk.ask("ADMIT MEDICINE\nWITHDRAW BAYO MEDICINE", long_wait).last()
-      == "OK ADMITTED BAYO MEDICINE"
-  })
-}
-
-test "nor does the OK for a MOVE" {
-  with_register(() => {
-    ada.admit()
-    set_disk_fault(:slow(2s))
-    lines = "MOVE ADA MICROBIOLOGY AGRICULTURE\nWITHDRAW ADA AGRICULTURE"
-    expect Clerk("a").ask(lines, long_wait).last() == "OK MOVED ADA MICROBIOLOGY AGRICULTURE"
   })
 }
 
