@@ -1,16 +1,18 @@
-// These tests run the real main, with a register on a simulated disk.
+// The register's commands, through the real main. Races, saving, taken sittings and changed rules
+// each have a file of their own.
 import random
-import server/scenarios { kill, start, write_bytes, write_file }
+import server/scenarios { start, write_bytes, write_file }
 import ./ada
 import ./book { Book }
 import ./dialogue
 import ./drawn
 import ./office {
-  Clerk, kill_and_restart, restart_under, sample_rules, with_data, with_places, with_register,
-  without_data,
+  Clerk, kill_and_restart, sample_rules, with_data, with_places, with_register, without_data,
 }
 
 with scenarios
+
+// ## ADMIT
 
 test "ADMIT takes an applicant once, on confirmed grades that qualify" {
   with_register(() => {
@@ -26,109 +28,15 @@ test "ADMIT takes an applicant once, on confirmed grades that qualify" {
   })
 }
 
-fn give_bayos_place_to_abu() {
-  clerk = Clerk("a")
-  clerk.admit("BAYO", "333", "MICROBIOLOGY")
-  expect clerk.ask("REGISTER MICROBIOLOGY")
-    == ["ADMITTED ADA", "ADMITTED BAYO", "OK REGISTER MICROBIOLOGY 2 OF 2"]
-  expect clerk.ask("REGISTER LAW") == ["OK REGISTER LAW 0"]
-
-  clerk.enter("ABU", "333")
-  clerk.refuses("ADMIT MICROBIOLOGY", "SITTING-TAKEN WAEC 2024 333 BY BAYO")
-  clerk.refuses("WITHDRAW BAYO MEDICINE", "NOT-ADMITTED BAYO")
-  expect clerk.ask("WITHDRAW BAYO MICROBIOLOGY") == ["OK WITHDRAWN BAYO MICROBIOLOGY"]
-  expect clerk.ask("ADMIT MICROBIOLOGY").last() == "OK ADMITTED ABU MICROBIOLOGY"
-
-  clerk.enter("CHIDI", "444")
-  clerk.refuses("ADMIT MICROBIOLOGY", "FULL MICROBIOLOGY")
-  expect clerk.ask("CHECK LAW").has("ALTERNATIVE MICROBIOLOGY")
-}
-
-fn restart_after_a_kill() {
-  kill_and_restart()
-  clerk = Clerk("restarted")
-  expect clerk.ask("RECORD ada") == ada.microbiology_record
-  clerk.refuses("RECORD BAYO", "NOT-ADMITTED BAYO")
-  expect clerk.ask("REGISTER MICROBIOLOGY")
-    == ["ADMITTED ADA", "ADMITTED ABU", "OK REGISTER MICROBIOLOGY 2 OF 2"]
-}
-
-fn recall_ada() {
-  clerk = Clerk("recaller")
-  expect clerk.ask("RECALL ADA") == ["OK RECALLED ADA MICROBIOLOGY"]
-  clerk.refuses("CHECK AGRICULTURE", "NOT-CONFIRMED")
-  clerk.refuses("CONFIRM", "NOT-READ-BACK")
-  clerk.refuses("GRADE FRENCH A1", "NO-SITTING")
-  expect clerk.ask("READBACK") == ada.read_back
-  clerk.accepts(["SITTING NECO 2025 222", "DROP"])
-  expect clerk.ask("RECORD ADA") == ada.microbiology_record
-  clerk.refuses("RECALL BAYO", "NOT-ADMITTED BAYO")
-  clerk.refuses("READBACK", "NO-APPLICANT")
-}
-
-fn without_course(course: Str) -> Text {
-  (before, rest) = sample_rules.cut_text("\"code\": \"{course}\",")
-  after = rest?.cut_text(`"code":`).1 else panic("another course comes next")
-  before + `"code":` + after
-}
-
-fn restart_under_new_rules() {
-  restart_under(with_places(without_course("MICROBIOLOGY"), "MEDICINE", 0))
-  clerk = Clerk("under-new-rules")
-  expect clerk.ask("RECORD ADA") == ada.microbiology_record
-  expect clerk.ask("REGISTER MEDICINE").last() == "OK REGISTER MEDICINE 1 OF 0"
-  expect clerk.ask("REGISTER MICROBIOLOGY").last() == "OK REGISTER MICROBIOLOGY 2"
-  clerk.refuses("REGISTER NURSING", "UNKNOWN-COURSE")
-  clerk.accepts(["RECALL ADA", "WITHDRAW ADA MICROBIOLOGY"])
-  clerk.confirm()
-  clerk.refuses("ADMIT MEDICINE", "NOT-QUALIFIED MEDICINE")
-  expect clerk.ask("ADMIT AGRICULTURE").last() == "OK ADMITTED ADA AGRICULTURE"
-
-  clerk.enter("CHIDI", "444")
-  clerk.refuses("ADMIT MEDICINE", "FULL MEDICINE")
-  clerk.refuses("ADMIT MICROBIOLOGY", "UNKNOWN-COURSE")
-}
-
-// This leaves Ada in Agriculture, and one applicant each in Microbiology and Medicine.
-fn use_the_register() {
-  ada.admit()
-  give_bayos_place_to_abu()
-  restart_after_a_kill()
-  recall_ada()
-  Clerk("q's").admit("Q", "555", "MEDICINE")
-  restart_under_new_rules()
-}
-
-test "clerks share one register, which outlasts a kill and a change of rules" {
-  with_register(() => use_the_register())
-}
-
-test "a recalled grade in a subject or an examination that's gone fills nothing" {
+test "ADMIT gets CHECK's refusals first, and in the same order" {
   with_register(() => {
     ada.admit()
-    file = each(sample_rules.replace("NECO", "GCE"), sample_rules.replace("PHYSICS", "SCIENCE"))
-    restart_under(file)
-
+    verb = each("CHECK", "ADMIT")
     clerk = Clerk("a")
-    expect clerk.ask("RECORD ADA") == ada.microbiology_record
-    clerk.refuses("MOVE ADA MICROBIOLOGY AGRICULTURE", "NOT-QUALIFIED AGRICULTURE")
-    clerk.accepts(["RECALL ADA"])
-    expect clerk.ask("READBACK") == ada.read_back
-    clerk.accepts(["CONFIRM", "WITHDRAW ADA MICROBIOLOGY"])
-    clerk.refuses("ADMIT MICROBIOLOGY", "NOT-QUALIFIED MICROBIOLOGY")
-    for question in ["CHECK MICROBIOLOGY", "RESIT"] {
-      expect clerk.ask(question).count(line => line.starts_with("MISSING ")) == 1
-    }
-
-    clerk.accepts(["NEAREST"])
-  })
-}
-
-test "the server doesn't start with a bad number of places" {
-  with_register(() => {
-    write_file("rules.json", with_places(sample_rules, "MICROBIOLOGY", -1))
-    refused = scenarios.run_command("--listen 127.0.0.1:8091 --rules rules.json")
-    expect refused.exit_code == 2 and refused.stderr.contains("courses[2].places")
+    clerk.refuses("{verb} NURSING", "NO-APPLICANT")
+    ada.enter(clerk)
+    clerk.refuses("{verb} NURSING", "UNKNOWN-COURSE")
+    clerk.refuses("{verb} LAW", "NOT-CONFIRMED")
   })
 }
 
@@ -144,28 +52,69 @@ test "ADMIT names the grades that CHECK does, when there's a choice of them" {
   })
 }
 
-test "MOVE names the grades that CHECK does, when there's a choice of them" {
+test "ADMIT is refused for a full course, though advice still lists it" {
   with_register(() => {
+    ada.admit()
     clerk = Clerk("a")
-    ada.enter(clerk)
-    clerk.accepts(["GRADE ENGLISH B3 ECONOMICS C6 AGRIC A1 GEOGRAPHY C4"])
-    clerk.confirm()
-    clerk.accepts(["ADMIT MICROBIOLOGY"])
-    course = each("AGRICULTURE", "ECONOMICS", "CIVIL-ENG")
-    expect clerk.ask("MOVE ADA MICROBIOLOGY {course}") == clerk.ask("CHECK {course}")
-      .map(line => line.replace("OK QUALIFIED ADA", "OK MOVED ADA MICROBIOLOGY"))
+    clerk.admit("BAYO", "333", "MICROBIOLOGY")
+    clerk.enter("CHIDI", "444")
+    clerk.refuses("ADMIT MICROBIOLOGY", "FULL MICROBIOLOGY")
+    expect clerk.ask("CHECK LAW").has("ALTERNATIVE MICROBIOLOGY")
   })
 }
 
-test "ADMIT gets CHECK's refusals first, and in the same order" {
+// ## REGISTER and WITHDRAW
+
+test "REGISTER lists a course's admissions, with their count and any limit" {
   with_register(() => {
     ada.admit()
-    verb = each("CHECK", "ADMIT")
     clerk = Clerk("a")
-    clerk.refuses("{verb} NURSING", "NO-APPLICANT")
-    ada.enter(clerk)
-    clerk.refuses("{verb} NURSING", "UNKNOWN-COURSE")
-    clerk.refuses("{verb} LAW", "NOT-CONFIRMED")
+    clerk.admit("BAYO", "333", "MICROBIOLOGY")
+    expect clerk.ask("REGISTER MICROBIOLOGY")
+      == ["ADMITTED ADA", "ADMITTED BAYO", "OK REGISTER MICROBIOLOGY 2 OF 2"]
+    expect clerk.ask("REGISTER LAW") == ["OK REGISTER LAW 0"]
+  })
+}
+
+test "a WITHDRAW frees the place and the sitting, and outlasts a kill" {
+  with_register(() => {
+    ada.admit()
+    clerk = Clerk("a")
+    clerk.admit("BAYO", "333", "MICROBIOLOGY")
+    clerk.enter("ABU", "333")
+    clerk.refuses("ADMIT MICROBIOLOGY", "SITTING-TAKEN WAEC 2024 333 BY BAYO")
+    clerk.refuses("WITHDRAW BAYO MEDICINE", "NOT-ADMITTED BAYO")
+    expect clerk.ask("WITHDRAW BAYO MICROBIOLOGY") == ["OK WITHDRAWN BAYO MICROBIOLOGY"]
+    expect clerk.ask("ADMIT MICROBIOLOGY").last() == "OK ADMITTED ABU MICROBIOLOGY"
+    clerk.enter("CHIDI", "444")
+    clerk.refuses("ADMIT MICROBIOLOGY", "FULL MICROBIOLOGY")
+
+    kill_and_restart()
+    reader = Clerk("reader")
+    expect reader.ask("RECORD ada") == ada.microbiology_record
+    reader.refuses("RECORD BAYO", "NOT-ADMITTED BAYO")
+    expect reader.ask("REGISTER MICROBIOLOGY")
+      == ["ADMITTED ADA", "ADMITTED ABU", "OK REGISTER MICROBIOLOGY 2 OF 2"]
+  })
+}
+
+// ## RECALL
+
+test "RECALL gives a copy of the saved grades, which have to be confirmed again" {
+  with_register(() => {
+    ada.admit()
+    kill_and_restart()
+
+    clerk = Clerk("a")
+    expect clerk.ask("RECALL ADA") == ["OK RECALLED ADA MICROBIOLOGY"]
+    clerk.refuses("CHECK AGRICULTURE", "NOT-CONFIRMED")
+    clerk.refuses("CONFIRM", "NOT-READ-BACK")
+    clerk.refuses("GRADE FRENCH A1", "NO-SITTING")
+    expect clerk.ask("READBACK") == ada.read_back
+    clerk.accepts(["SITTING NECO 2025 222", "DROP"])
+    expect clerk.ask("RECORD ADA") == ada.microbiology_record
+    clerk.refuses("RECALL BAYO", "NOT-ADMITTED BAYO")
+    clerk.refuses("READBACK", "NO-APPLICANT")
   })
 }
 
@@ -186,109 +135,69 @@ test "a RECALL that's refused for any reason forgets the last applicant" {
   })
 }
 
-test "the other four commands leave a clerk's work alone, whether or not they're refused" {
+// ## MOVE
+
+test "MOVE gets the first refusal that applies, and the applicant stays where they were" {
   with_register(() => {
+    ada.admit()
     clerk = Clerk("a")
-    clerk.enter("BAYO", "333")
+    clerk.refuses("MOVE ADA MICROBIOLOGY", "USAGE")
+    clerk.refuses("MOVE ADA LAW NURSING", "NOT-ADMITTED ADA")
+    clerk.refuses("MOVE ADA MICROBIOLOGY NURSING", "UNKNOWN-COURSE")
+    clerk.refuses("MOVE ADA MICROBIOLOGY MICROBIOLOGY", "ALREADY-ADMITTED MICROBIOLOGY")
+    clerk.refuses("MOVE ADA MICROBIOLOGY MEDICINE", "NOT-QUALIFIED MEDICINE")
+    expect clerk.ask("RECORD ADA") == ada.microbiology_record
+  })
+}
+
+test "MOVE needs no current applicant, and joins the end of the new course's list" {
+  with_register(() => {
+    earlier = Clerk("earlier")
+    ada.enter(earlier)
+    earlier.confirm()
+    earlier.accepts(["ADMIT AGRICULTURE"])
+    earlier.admit("BAYO", "333", "MICROBIOLOGY")
+    start([])
+
+    clerk = Clerk("a")
+    expect clerk.ask("move ada agriculture microbiology")
+      == ada.used_for_microbiology + ["OK MOVED ADA AGRICULTURE MICROBIOLOGY"]
+    expect clerk.ask("RECORD ADA") == ada.microbiology_record
+    expect clerk.ask("REGISTER MICROBIOLOGY")
+      == ["ADMITTED BAYO", "ADMITTED ADA", "OK REGISTER MICROBIOLOGY 2 OF 2"]
+    expect clerk.ask("REGISTER AGRICULTURE") == ["OK REGISTER AGRICULTURE 0"]
+    clerk.refuses("READBACK", "NO-APPLICANT")
+  })
+}
+
+test "a MOVE frees the old place for the clerk's own applicant" {
+  with_register(() => {
+    ada.admit()
+    clerk = Clerk("a")
+    clerk.admit("BAYO", "333", "MICROBIOLOGY")
+    clerk.enter("CHIDI", "444")
     clerk.accepts(["CHECK LAW"])
-    clerk.refuses("ADMIT ECONOMICS", "NOT-QUALIFIED ECONOMICS")
-    clerk.accepts(["ADMIT MEDICINE", "RECORD BAYO", "REGISTER LAW", "WITHDRAW BAYO MEDICINE"])
-    clerk.refuses("RECORD BAYO", "NOT-ADMITTED BAYO")
-    clerk.refuses("REGISTER NURSING", "UNKNOWN-COURSE")
-    clerk.refuses("WITHDRAW BAYO NURSING", "NOT-ADMITTED BAYO")
-    clerk.refuses(each("ADMIT", "RECORD", "REGISTER", "WITHDRAW BAYO"), "USAGE")
-
-    expect clerk.ask("RESIT").last() is some(last) and last.starts_with("OK RESIT LAW ")
-    expect clerk.ask("GRADE CIVIC A1") == ["OK ADDED 1 TO WAEC 2024 333"]
+    expect clerk.ask("MOVE ADA MICROBIOLOGY AGRICULTURE")
+      == ada.used_for_agriculture + ["OK MOVED ADA MICROBIOLOGY AGRICULTURE"]
+    clerk.accepts(["NEAREST"])
+    expect clerk.ask("ADMIT MICROBIOLOGY").last() == "OK ADMITTED CHIDI MICROBIOLOGY"
   })
 }
 
-test "without --data, there's no register" {
+test "MOVE uses only the saved grades, and keeps them and their sittings" {
   with_register(() => {
-    start(without_data)
+    ada.admit()
     clerk = Clerk("a")
-    clerk.refuses("ADMIT NURSING", "NO-REGISTER")
-    clerk.enter("BAYO", "333")
-    clerk.refuses("ADMIT", "USAGE")
-    clerk.refuses("ADMIT MEDICINE", "NO-REGISTER")
-    clerk.refuses(each("RECORD ADA", "REGISTER NURSING", "WITHDRAW ADA LAW"), "NO-REGISTER")
-    expect clerk.ask("CHECK MEDICINE").last() == "OK QUALIFIED BAYO MEDICINE"
-  })
-}
+    clerk.accepts(["MOVE ADA MICROBIOLOGY AGRICULTURE"])
+    clerk.accepts(["RECALL ADA"])
+    expect clerk.ask("READBACK") == ada.read_back
+    clerk.accepts(["SITTING NECO 2025 222", "GRADE LITERATURE A1 GOVERNMENT A1 HISTORY A1 CRS A1"])
+    clerk.confirm()
+    expect clerk.ask("CHECK LAW").last() == "OK QUALIFIED ADA LAW"
+    clerk.refuses("MOVE ADA AGRICULTURE LAW", "NOT-QUALIFIED LAW")
 
-// ## Moving
-
-const adas_move: List<Text> = ada.used_for_microbiology + ["OK MOVED ADA AGRICULTURE MICROBIOLOGY"]
-
-fn refuse_to_move_ada(clerk: Clerk) {
-  clerk.refuses("MOVE ADA MICROBIOLOGY", "USAGE")
-  clerk.refuses("MOVE ADA LAW NURSING", "NOT-ADMITTED ADA")
-  clerk.refuses("MOVE ADA AGRICULTURE NURSING", "UNKNOWN-COURSE")
-  clerk.refuses("MOVE ADA AGRICULTURE AGRICULTURE", "ALREADY-ADMITTED AGRICULTURE")
-  clerk.refuses("MOVE ADA AGRICULTURE MEDICINE", "NOT-QUALIFIED MEDICINE")
-  expect clerk.ask("RECORD ADA") == ada.agriculture_record
-}
-
-fn move_ada_with_no_current_applicant(clerk: Clerk) {
-  earlier = clerk.ask("REGISTER MICROBIOLOGY")[0]
-  expect clerk.ask("move ada agriculture microbiology") == adas_move
-  expect clerk.ask("RECORD ADA") == ada.microbiology_record
-  expect clerk.ask("REGISTER MICROBIOLOGY")
-    == [earlier, "ADMITTED ADA", "OK REGISTER MICROBIOLOGY 2 OF 2"]
-  expect clerk.ask("REGISTER AGRICULTURE") == ["OK REGISTER AGRICULTURE 0"]
-  clerk.refuses("READBACK", "NO-APPLICANT")
-}
-
-fn give_adas_place_to_chidi(clerk: Clerk) {
-  clerk.enter("CHIDI", "444")
-  clerk.accepts(["CHECK LAW"])
-  expect clerk.ask("MOVE ADA MICROBIOLOGY AGRICULTURE")
-    == ada.used_for_agriculture + ["OK MOVED ADA MICROBIOLOGY AGRICULTURE"]
-  clerk.accepts(["NEAREST"])
-  expect clerk.ask("ADMIT MICROBIOLOGY").last() == "OK ADMITTED CHIDI MICROBIOLOGY"
-}
-
-fn move_only_on_saved_grades(clerk: Clerk) {
-  clerk.accepts(["RECALL ADA"])
-  expect clerk.ask("READBACK") == ada.read_back
-  clerk.accepts(["SITTING NECO 2025 222", "GRADE LITERATURE A1 GOVERNMENT A1 HISTORY A1 CRS A1"])
-  clerk.confirm()
-  expect clerk.ask("CHECK LAW").last() == "OK QUALIFIED ADA LAW"
-  clerk.refuses("MOVE ADA AGRICULTURE LAW", "NOT-QUALIFIED LAW")
-
-  clerk.enter("DAYO", "111")
-  clerk.refuses("ADMIT MEDICINE", "SITTING-TAKEN WAEC 2024 111 BY ADA")
-}
-
-fn move_ada_from_a_course_thats_gone(chidis_record: [Text]) {
-  kill()
-  restart_under(with_places(without_course("AGRICULTURE"), "MICROBIOLOGY", 2))
-  clerk = Clerk("without-agriculture")
-  expect clerk.ask("RECORD ADA") == ada.agriculture_record
-  expect clerk.ask("RECORD CHIDI") == chidis_record
-  clerk.refuses("MOVE ADA AGRICULTURE AGRICULTURE", "UNKNOWN-COURSE")
-  expect clerk.ask("MOVE ADA AGRICULTURE MICROBIOLOGY") == adas_move
-}
-
-// This leaves Ada in Microbiology.
-fn use_the_register_and_move() {
-  use_the_register()
-  restart_under(with_places(sample_rules, "MICROBIOLOGY", 2))
-
-  clerk = Clerk("mover")
-  refuse_to_move_ada(clerk)
-  move_ada_with_no_current_applicant(clerk)
-  give_adas_place_to_chidi(clerk)
-  move_only_on_saved_grades(clerk)
-  clerk.accepts(["MOVE CHIDI MICROBIOLOGY MEDICINE"])
-  move_ada_from_a_course_thats_gone(clerk.ask("RECORD CHIDI"))
-}
-
-test "clerks move applicants on their saved grades, and the moves outlast a kill" {
-  with_register(() => {
-    use_the_register_and_move()
-    start(without_data)
-    Clerk("without-data").refuses("MOVE ADA MICROBIOLOGY LAW", "NO-REGISTER")
+    clerk.enter("DAYO", "111")
+    clerk.refuses("ADMIT MEDICINE", "SITTING-TAKEN WAEC 2024 111 BY ADA")
   })
 }
 
@@ -324,6 +233,19 @@ test "a refused MOVE says how to see what its own applicant lacks" {
   })
 }
 
+test "MOVE names the grades that CHECK does, when there's a choice of them" {
+  with_register(() => {
+    clerk = Clerk("a")
+    ada.enter(clerk)
+    clerk.accepts(["GRADE ENGLISH B3 ECONOMICS C6 AGRIC A1 GEOGRAPHY C4"])
+    clerk.confirm()
+    clerk.accepts(["ADMIT MICROBIOLOGY"])
+    course = each("AGRICULTURE", "ECONOMICS", "CIVIL-ENG")
+    expect clerk.ask("MOVE ADA MICROBIOLOGY {course}") == clerk.ask("CHECK {course}")
+      .map(line => line.replace("OK QUALIFIED ADA", "OK MOVED ADA MICROBIOLOGY"))
+  })
+}
+
 test "MOVE leaves a clerk's work alone, whether or not it's refused" {
   with_register(() => {
     clerk = Clerk("a")
@@ -338,6 +260,39 @@ test "MOVE leaves a clerk's work alone, whether or not it's refused" {
   })
 }
 
+// ## Several commands
+
+test "the other four commands leave a clerk's work alone, whether or not they're refused" {
+  with_register(() => {
+    clerk = Clerk("a")
+    clerk.enter("BAYO", "333")
+    clerk.accepts(["CHECK LAW"])
+    clerk.refuses("ADMIT ECONOMICS", "NOT-QUALIFIED ECONOMICS")
+    clerk.accepts(["ADMIT MEDICINE", "RECORD BAYO", "REGISTER LAW", "WITHDRAW BAYO MEDICINE"])
+    clerk.refuses("RECORD BAYO", "NOT-ADMITTED BAYO")
+    clerk.refuses("REGISTER NURSING", "UNKNOWN-COURSE")
+    clerk.refuses("WITHDRAW BAYO NURSING", "NOT-ADMITTED BAYO")
+    clerk.refuses(each("ADMIT", "RECORD", "REGISTER", "WITHDRAW BAYO"), "USAGE")
+
+    expect clerk.ask("RESIT").last() is some(last) and last.starts_with("OK RESIT LAW ")
+    expect clerk.ask("GRADE CIVIC A1") == ["OK ADDED 1 TO WAEC 2024 333"]
+  })
+}
+
+test "without --data, there's no register" {
+  with_register(() => {
+    start(without_data)
+    clerk = Clerk("a")
+    clerk.refuses("ADMIT NURSING", "NO-REGISTER")
+    clerk.refuses("MOVE ADA MICROBIOLOGY LAW", "NO-REGISTER")
+    clerk.enter("BAYO", "333")
+    clerk.refuses("ADMIT", "USAGE")
+    clerk.refuses("ADMIT MEDICINE", "NO-REGISTER")
+    clerk.refuses(each("RECORD ADA", "REGISTER NURSING", "WITHDRAW ADA LAW"), "NO-REGISTER")
+    expect clerk.ask("CHECK MEDICINE").last() == "OK QUALIFIED BAYO MEDICINE"
+  })
+}
+
 // A long address may arrive in pieces, and its first one doesn't show that it's HTTP.
 test "a web page can't have a browser send a command" {
   with_register(() => {
@@ -346,6 +301,14 @@ test "a web page can't have a browser send a command" {
     request = " HTTP/1.1\r\nHost: office\r\n\r\nWITHDRAW ADA MICROBIOLOGY\r\n"
     _ = write_bytes("browser", request, 1s)
     expect Clerk("a").ask("RECORD ADA") == ada.microbiology_record
+  })
+}
+
+test "the server doesn't start with a bad number of places" {
+  with_register(() => {
+    write_file("rules.json", with_places(sample_rules, "MICROBIOLOGY", -1))
+    refused = scenarios.run_command("--listen 127.0.0.1:8091 --rules rules.json")
+    expect refused.exit_code == 2 and refused.stderr.contains("courses[2].places")
   })
 }
 
