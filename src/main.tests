@@ -133,6 +133,11 @@ test "an error in the rules gives its place plainly" {
   expect printed.contains(message) and not printed.contains(`\x22`)
 }
 
+test "the server doesn't start with a bad number of places" {
+  code = `"code": "MICROBIOLOGY",`
+  expect refusal_of_rules(code, code + `"places": -1,`).contains("courses[2].places")
+}
+
 test "a null in the rules doesn't loosen a course, but stops the server" {
   (key, value, place) = each(
     ("from", `["BIOLOGY", "AGRIC"]`, "courses[3].routes[0].choices[0]"),

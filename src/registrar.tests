@@ -40,18 +40,6 @@ test "ADMIT gets CHECK's refusals first, and in the same order" {
   })
 }
 
-test "ADMIT names the grades that CHECK does, when there's a choice of them" {
-  with_register(() => {
-    clerk = Clerk("a")
-    ada.enter(clerk)
-    clerk.accepts(["GRADE ENGLISH B3 ECONOMICS C6 AGRIC A1 GEOGRAPHY C4"])
-    clerk.confirm()
-    course = each("AGRICULTURE", "ECONOMICS", "CIVIL-ENG")
-    expect clerk.ask("ADMIT {course}")
-      == clerk.ask("CHECK {course}").map(line => line.replace("OK QUALIFIED", "OK ADMITTED"))
-  })
-}
-
 test "ADMIT is refused for a full course, though advice still lists it" {
   with_register(() => {
     ada.admit()
@@ -233,46 +221,43 @@ test "a refused MOVE says how to see what its own applicant lacks" {
   })
 }
 
-test "MOVE names the grades that CHECK does, when there's a choice of them" {
+// ## Several commands
+
+test "ADMIT and MOVE name the grades that CHECK does, when there's a choice of them" {
   with_register(() => {
     clerk = Clerk("a")
     ada.enter(clerk)
     clerk.accepts(["GRADE ENGLISH B3 ECONOMICS C6 AGRIC A1 GEOGRAPHY C4"])
     clerk.confirm()
-    clerk.accepts(["ADMIT MICROBIOLOGY"])
     course = each("AGRICULTURE", "ECONOMICS", "CIVIL-ENG")
-    expect clerk.ask("MOVE ADA MICROBIOLOGY {course}") == clerk.ask("CHECK {course}")
-      .map(line => line.replace("OK QUALIFIED ADA", "OK MOVED ADA MICROBIOLOGY"))
+    verdict = clerk.ask("CHECK {course}")
+    expect verdict.last() == "OK QUALIFIED ADA {course}"
+    used = verdict[..verdict.size - 1]
+
+    expect clerk.ask("ADMIT {course}") == used + ["OK ADMITTED ADA {course}"]
+    clerk.accepts(["WITHDRAW ADA {course}", "ADMIT MICROBIOLOGY"])
+    expect clerk.ask("MOVE ADA MICROBIOLOGY {course}")
+      == used + ["OK MOVED ADA MICROBIOLOGY {course}"]
+    expect clerk.ask("CHECK {course}") == verdict
   })
 }
 
-test "MOVE leaves a clerk's work alone, whether or not it's refused" {
-  with_register(() => {
-    clerk = Clerk("a")
-    clerk.enter("BAYO", "333")
-    clerk.accepts(["ADMIT MEDICINE", "CHECK LAW", "MOVE BAYO MEDICINE AGRICULTURE"])
-    clerk.refuses("MOVE BAYO AGRICULTURE ECONOMICS", "NOT-QUALIFIED ECONOMICS")
-    clerk.refuses("MOVE BAYO AGRICULTURE", "USAGE")
-    clerk.refuses("MOVE BAYO AGRICULTURE L.W", "BAD-WORD")
-
-    expect clerk.ask("RESIT").last() is some(last) and last.starts_with("OK RESIT LAW ")
-    expect clerk.ask("GRADE CIVIC A1") == ["OK ADDED 1 TO WAEC 2024 333"]
-  })
-}
-
-// ## Several commands
-
-test "the other four commands leave a clerk's work alone, whether or not they're refused" {
+test "ADMIT, RECORD, REGISTER, WITHDRAW and MOVE leave a clerk's work alone, even if refused" {
   with_register(() => {
     clerk = Clerk("a")
     clerk.enter("BAYO", "333")
     clerk.accepts(["CHECK LAW"])
     clerk.refuses("ADMIT ECONOMICS", "NOT-QUALIFIED ECONOMICS")
-    clerk.accepts(["ADMIT MEDICINE", "RECORD BAYO", "REGISTER LAW", "WITHDRAW BAYO MEDICINE"])
+    clerk.accepts(["ADMIT MEDICINE", "RECORD BAYO", "REGISTER LAW"])
+    clerk.accepts(["MOVE BAYO MEDICINE AGRICULTURE"])
+    clerk.refuses("MOVE BAYO AGRICULTURE ECONOMICS", "NOT-QUALIFIED ECONOMICS")
+    clerk.refuses("MOVE BAYO AGRICULTURE L.W", "BAD-WORD")
+    clerk.accepts(["WITHDRAW BAYO AGRICULTURE"])
     clerk.refuses("RECORD BAYO", "NOT-ADMITTED BAYO")
     clerk.refuses("REGISTER NURSING", "UNKNOWN-COURSE")
     clerk.refuses("WITHDRAW BAYO NURSING", "NOT-ADMITTED BAYO")
-    clerk.refuses(each("ADMIT", "RECORD", "REGISTER", "WITHDRAW BAYO"), "USAGE")
+    too_short = each("ADMIT", "RECORD", "REGISTER", "WITHDRAW BAYO", "MOVE BAYO AGRICULTURE")
+    clerk.refuses(too_short, "USAGE")
 
     expect clerk.ask("RESIT").last() is some(last) and last.starts_with("OK RESIT LAW ")
     expect clerk.ask("GRADE CIVIC A1") == ["OK ADDED 1 TO WAEC 2024 333"]
@@ -304,14 +289,6 @@ test "a web page can't have a browser send a command" {
   })
 }
 
-test "the server doesn't start with a bad number of places" {
-  with_register(() => {
-    write_file("rules.json", with_places(sample_rules, "MICROBIOLOGY", -1))
-    refused = scenarios.run_command("--listen 127.0.0.1:8091 --rules rules.json")
-    expect refused.exit_code == 2 and refused.stderr.contains("courses[2].places")
-  })
-}
-
 // ## Against the model
 
 // Each day, the server is killed, and starts again under new rules that leave out one course.
@@ -336,7 +313,7 @@ test "clerks who share a register agree with the model" (seed: u64) {
   with_register(() => _ = play_days(seed, 3))
 }
 
-test "those dialogues reach each of the register's replies" {
+test "drawn clerks who share a register reach each of its replies" {
   with_register(() => {
     outcomes = play_days(1, 60)
     accepted = ["ADMITTED", "RECORD", "REGISTER", "WITHDRAWN", "RECALLED"]
