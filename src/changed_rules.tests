@@ -76,3 +76,26 @@ test "a recalled grade in a subject or an examination that's gone fills nothing"
     clerk.accepts(["NEAREST"])
   })
 }
+
+test "a recalled sitting whose examination is gone can't be dropped, and is saved again" {
+  with_register(() => {
+    earlier = Clerk("earlier")
+    earlier.enter("WALE", "9004")
+    earlier.accepts(["SITTING NECO 2025 9005", "GRADE CIVIC A1"])
+    earlier.confirm()
+    earlier.accepts(["ADMIT MEDICINE"])
+    restart_under(sample_rules.replace("NECO", "GCE"))
+
+    clerk = Clerk("a")
+    clerk.accepts(["RECALL WALE"])
+    clerk.refuses("SITTING NECO 2025 9005", "UNKNOWN-EXAM NECO")
+    clerk.refuses("DROP", "NO-SITTING")
+    clerk.confirm()
+    clerk.accepts(["WITHDRAW WALE MEDICINE", "ADMIT MICROBIOLOGY", "RECALL WALE"])
+    expect clerk.ask("READBACK").last_items(3) == [
+      "SITTING NECO 2025 9005",
+      "GRADE CIVIC A1",
+      "OK READBACK WALE send CONFIRM if this is right",
+    ]
+  })
+}

@@ -26,6 +26,20 @@ test "a clerk is greeted, lists the courses and leaves" {
   })
 }
 
+test "another CONFIRM only closes advice mode, but another READBACK ends the confirmation" {
+  with_server(() => {
+    clerk = Clerk("a")
+    clerk.enter("UCHE", "9003")
+    expect clerk.ask("CHECK LAW").last()
+      == "OK NOT-QUALIFIED UCHE LAW advice is open: send NEAREST or RESIT"
+    clerk.accepts(["NEAREST", "CONFIRM"])
+    clerk.refuses("NEAREST", "NO-ADVICE")
+    expect clerk.ask("CHECK MEDICINE").last() == "OK QUALIFIED UCHE MEDICINE"
+    clerk.accepts(["READBACK"])
+    clerk.refuses("CHECK MEDICINE", "NOT-CONFIRMED")
+  })
+}
+
 // Clerk 0's applicant has a credit in Economics. The others have the same number, and don't.
 fn check_economics(index: Int) -> Text {
   clerk = Clerk("clerk-{index}")
@@ -138,6 +152,11 @@ test "the server doesn't start with a bad number of places" {
   expect refusal_of_rules(code, code + `"places": -1,`).contains("courses[2].places")
 }
 
+test "a course's places have to be written in plain digits" {
+  printed = refusal_of_rules(laws_name, "{laws_name} \"places\": {each("2.0", "1e2")},")
+  expect printed.contains("courses[5].places: ")
+}
+
 test "a null in the rules doesn't loosen a course, but stops the server" {
   (key, value, place) = each(
     ("from", `["BIOLOGY", "AGRIC"]`, "courses[3].routes[0].choices[0]"),
@@ -209,6 +228,17 @@ test "a blank line or a refused GRADE leaves the sitting open" {
     clerk.refuses("GRADE PHYSICS C7", "BAD-GRADE")
     clerk.refuses("GRADE PHYSICS", "USAGE")
     expect clerk.ask("GRADE PHYSICS C6") == ["OK ADDED 1 TO WAEC 2024 111"]
+  })
+}
+
+test "a line of spaces leaves the sitting open, unless it's too long" {
+  with_server(() => {
+    clerk = Clerk("a")
+    clerk.enter("UCHE", "9003")
+    clerk.refuses(" ".repeat(1024), "UNKNOWN-COMMAND")
+    expect clerk.ask("GRADE CIVIC A1") == ["OK ADDED 1 TO WAEC 2024 9003"]
+    clerk.refuses(" ".repeat(1025), "TOO-LONG")
+    clerk.refuses("GRADE FRENCH A1", "NO-SITTING")
   })
 }
 

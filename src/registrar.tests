@@ -40,6 +40,16 @@ test "ADMIT gets CHECK's refusals first, and in the same order" {
   })
 }
 
+test "a hyphen in an applicant's number makes a different applicant" {
+  with_register(() => {
+    ada.admit()
+    clerk = Clerk("a")
+    clerk.enter("ad-a", "9001")
+    expect clerk.ask("ADMIT MEDICINE").last() == "OK ADMITTED AD-A MEDICINE"
+    expect clerk.ask("RECORD ADA") == ada.microbiology_record
+  })
+}
+
 test "ADMIT is refused for a full course, though advice still lists it" {
   with_register(() => {
     ada.admit()

@@ -27,6 +27,19 @@ test "a taken sitting stops an ADMIT until it's dropped, even if it isn't needed
   })
 }
 
+test "a sitting with no grades isn't read back, and doesn't stop an ADMIT" {
+  with_register(() => {
+    ada.admit()
+    clerk = Clerk("a")
+    clerk.enter("TOLA", "9002")
+    clerk.accepts(["SITTING NECO 2025 222"])
+    clerk.refuses("ADMIT MEDICINE", "NOT-CONFIRMED")
+    expect clerk.ask("READBACK").filter(line => line.starts_with("SITTING "))
+      == ["SITTING WAEC 2024 9002"]
+    clerk.accepts(["CONFIRM", "ADMIT MEDICINE"])
+  })
+}
+
 test "a certificate wins one place, however its number is spelled" {
   with_register(() => {
     clerk = Clerk("a")
@@ -40,6 +53,20 @@ test "a certificate wins one place, however its number is spelled" {
     for (applicant, number) in [("FEMI", "42501010010"), ("GOZIE", "425010101")] {
       clerk.admit(applicant, number, "MEDICINE")
     }
+  })
+}
+
+test "numbers of only zeros and slashes are all the same, but a zero after a letter counts" {
+  with_register(() => {
+    clerk = Clerk("a")
+    clerk.admit("PITA", "000", "MEDICINE")
+    clerk.enter("REMI", "/")
+    expect clerk.ask("ADMIT MEDICINE") == [sitting_taken("WAEC 2024 /", "PITA")]
+
+    clerk.admit("REMI", "A1", "MEDICINE")
+    clerk.enter("SADE", "0A-1")
+    expect clerk.ask("ADMIT MEDICINE") == [sitting_taken("WAEC 2024 0A-1", "REMI")]
+    clerk.admit("SADE", "A01", "MEDICINE")
   })
 }
 
@@ -81,10 +108,14 @@ test "two spellings under one applicant are both held after a MOVE, and freed by
 // then Ngozi on 0600, both to Medicine.
 const old_register = embed "../test/old_register/"
 
+fn open_old_register() {
+  for (name, contents) in old_register { write_file("old/{name}", contents) }
+  start(without_data + ["--data", "old"])
+}
+
 test "admissions that already share a sitting stand, and hold it until all are withdrawn" {
   with_register(() => {
-    for (name, contents) in old_register { write_file("old/{name}", contents) }
-    start(without_data + ["--data", "old"])
+    open_old_register()
     clerk = Clerk("a")
     expect clerk.ask("REGISTER MEDICINE")
       == ["ADMITTED MUSA", "ADMITTED NGOZI", "OK REGISTER MEDICINE 2"]
@@ -101,5 +132,17 @@ test "admissions that already share a sitting stand, and hold it until all are w
     clerk.accepts(["WITHDRAW MUSA MEDICINE"])
     expect clerk.ask("ADMIT MEDICINE") == [sitting_taken("WAEC 2024 6-00", "NGOZI")]
     clerk.accepts(["WITHDRAW NGOZI MICROBIOLOGY", "ADMIT MEDICINE"])
+  })
+}
+
+test "one of two who share a sitting can't be admitted on it again while the other remains" {
+  with_register(() => {
+    open_old_register()
+    clerk = Clerk("a")
+    clerk.accepts(["RECALL MUSA"])
+    clerk.confirm()
+    clerk.accepts(["WITHDRAW MUSA MEDICINE"])
+    expect clerk.ask("ADMIT MEDICINE") == [sitting_taken("WAEC 2024 600", "NGOZI")]
+    clerk.accepts(["WITHDRAW NGOZI MEDICINE", "ADMIT MEDICINE"])
   })
 }
