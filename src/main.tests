@@ -129,7 +129,7 @@ const laws_name = `"name": "Law",`
 const agricultures_limit =
   "\"Agriculture\",\n      \"routes\": [\n        \{\n          \"max_sittings\": "
 
-test "an error in the rules gives its place plainly" {
+test "an error in the rules gives its location plainly" {
   (right, wrong, message) = each(
     (laws_name, laws_name + `"places": -1,`, "courses[5].places: must be at least 0"),
     (
@@ -158,13 +158,13 @@ test "a course's places have to be written in plain digits" {
 }
 
 test "a null in the rules doesn't loosen a course, but stops the server" {
-  (key, value, place) = each(
+  (key, value, location) = each(
     ("from", `["BIOLOGY", "AGRIC"]`, "courses[3].routes[0].choices[0]"),
     ("exam_groups", `[["WAEC", "NECO"]]`, "courses[0].routes[0]"),
   )
 
   printed = refusal_of_rules("\"{key}\": {value}", "\"{key}\": null")
-  expect printed.contains("{place}.{key}: is null") and not printed.contains(`\x22`)
+  expect printed.contains("{location}.{key}: is null") and not printed.contains(`\x22`)
 }
 
 test "a control character in the rules is never printed raw" {

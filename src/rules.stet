@@ -18,8 +18,8 @@ pub data Route {
   requirements: List<Requirement>,
 }
 
-// A place that exactly one subject has to fill. A compulsory subject is a requirement with nothing
-// to choose from, and a group that asks for two subjects is two equal requirements.
+// Exactly one subject has to fill this. A compulsory subject is a requirement with nothing to
+// choose from, and a group that asks for two subjects is two equal requirements.
 pub data Requirement { name: Code, subjects: List<Code>, minimum: Grade }
 
 pub fn Rules.course(self, code: Str) -> read Course fails Refusal {

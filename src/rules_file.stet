@@ -42,45 +42,46 @@ pub BadRules is Shown {
   fn text(self) -> Text { @reason }
 }
 
-// The place is empty if the problem is with the whole file.
-fn bad(place: Str, problem: Str) -> BadRules {
-  BadRules { reason: if place.is_empty() { problem } else { "{place}: {problem}" } }
+// The location is empty if the problem is with the whole file.
+fn bad(location: Str, problem: Str) -> BadRules {
+  BadRules { reason: if location.is_empty() { problem } else { "{location}: {problem}" } }
 }
 
-// The route asks for exactly what its entry does: each compulsory subject, and then `count` places
-// for each group.
+// The route asks for exactly what its entry does: each compulsory subject, and then `count`
+// requirements for each choice.
 spec fn RulesEntry.is_route_of(self, route: Route, entry: RouteEntry) -> Bool {
   route.max_sittings == entry.max_sittings
     and route.exam_groups == (entry.exam_groups else @exam_groups)
-    and places(route.requirements)
-      == compulsory_places(entry.compulsory.entry_list()) + @group_places(entry.choices)
+    and spelled(route.requirements)
+      == compulsory_requirements(entry.compulsory.entry_list())
+        + @requirements_of_choices(entry.choices)
 }
 
 // A requirement, with its grade as the file spells it.
-spec data Place { name: [u8], subjects: [Code], minimum: [u8] }
+spec data SpelledRequirement { name: [u8], subjects: [Code], minimum: [u8] }
 
-spec fn places(requirements: [Requirement]) -> [Place] {
-  requirements.map(each => Place {
+spec fn spelled(requirements: [Requirement]) -> [SpelledRequirement] {
+  requirements.map(each => SpelledRequirement {
     name: each.name,
     subjects: each.subjects,
     minimum: each.minimum.spelling(),
   })
 }
 
-spec fn compulsory_places(entries: [MapEntry<Code, Text>]) -> [Place] {
-  entries.map(each => Place {
+spec fn compulsory_requirements(entries: [MapEntry<Code, Text>]) -> [SpelledRequirement] {
+  entries.map(each => SpelledRequirement {
     name: each.key,
     subjects: [each.key],
     minimum: each.value.upper_ascii(),
   })
 }
 
-spec fn RulesEntry.group_places(self, choices: [ChoiceEntry]) -> [Place] {
-  choices.flat_map(choice => @choice_places(choice))
+spec fn RulesEntry.requirements_of_choices(self, choices: [ChoiceEntry]) -> [SpelledRequirement] {
+  choices.flat_map(choice => @requirements_of_choice(choice))
 }
 
-spec fn RulesEntry.choice_places(self, choice: ChoiceEntry) -> [Place] {
-  range_list(0, choice.count).map(_ => Place {
+spec fn RulesEntry.requirements_of_choice(self, choice: ChoiceEntry) -> [SpelledRequirement] {
+  range_list(0, choice.count).map(_ => SpelledRequirement {
     name: choice.name,
     subjects: choice.from else @subjects,
     minimum: choice.grade.upper_ascii(),
@@ -130,73 +131,81 @@ fn RulesEntry.read_course(self, course: CourseEntry) -> Course {
   Course { code: course.code, name: course.name, routes, places: course.places }
 }
 
-fn RulesEntry.read_route(self, route: RouteEntry, place: Str) -> Route {
+fn RulesEntry.read_route(self, route: RouteEntry, location: Str) -> Route {
   claim if succeeds { @is_route_of(result, route) }
 
   exam_groups = route.exam_groups else @exam_groups
-  @check_exam_groups(exam_groups, "{place}, exam_groups")
-  check_list(route.compulsory.keys() + route.choices.map(choice => choice.name), place)
-  check_known(route.compulsory.keys(), @subjects, place)
+  @check_exam_groups(exam_groups, "{location}, exam_groups")
+  check_list(route.compulsory.keys() + route.choices.map(choice => choice.name), location)
+  check_known(route.compulsory.keys(), @subjects, location)
 
   var requirements = List<Requirement>()
   for name, grade in route.compulsory {
-    invariant places(requirements)
-      == compulsory_places(route.compulsory.entry_list()[..requirements.size])
+    invariant spelled(requirements)
+      == compulsory_requirements(route.compulsory.entry_list()[..requirements.size])
 
-    requirements.push(Requirement { name, subjects: [name], minimum: read_minimum(grade, place) })
+    requirements.push(Requirement {
+      name,
+      subjects: [name],
+      minimum: read_minimum(grade, location),
+    })
   }
 
   for at, choice in route.choices {
-    invariant places(requirements)
-      == compulsory_places(route.compulsory.entry_list()) + @group_places(route.choices[..at])
+    invariant spelled(requirements)
+      == compulsory_requirements(route.compulsory.entry_list())
+        + @requirements_of_choices(route.choices[..at])
 
-    requirements.append(@read_choice(choice, "{place}, {choice.name}"))
+    requirements.append(@read_choice(choice, "{location}, {choice.name}"))
   }
 
   if matching.find(requirements.map(requirement => requirement.subjects)) is none {
-    fail bad(place, "nobody could meet it without using a subject twice")
+    fail bad(location, "nobody could meet it without using a subject twice")
   }
 
   Route { max_sittings: route.max_sittings, exam_groups, requirements }
 }
 
-fn RulesEntry.read_choice(self, choice: ChoiceEntry, place: Str) -> List<Requirement> {
-  claim if succeeds { places(result) == @choice_places(choice) }
+fn RulesEntry.read_choice(self, choice: ChoiceEntry, location: Str) -> List<Requirement> {
+  claim if succeeds { spelled(result) == @requirements_of_choice(choice) }
 
   subjects = choice.from else @subjects
-  check_list(subjects, place)
-  check_known(subjects, @subjects, place)
-  if choice.count > subjects.size { fail bad(place, "it asks for more subjects than it lists") }
-  minimum = read_minimum(choice.grade, place)
+  check_list(subjects, location)
+  check_known(subjects, @subjects, location)
+  if choice.count > subjects.size {
+    fail bad(location, "it asks for more subjects than it lists")
+  }
+
+  minimum = read_minimum(choice.grade, location)
   List.filled(choice.count, Requirement { name: choice.name, subjects, minimum })
 }
 
-fn read_minimum(word: Str, place: Str) -> Grade {
+fn read_minimum(word: Str, location: Str) -> Grade {
   if Grade.parse(word) is some(grade) and grade is not :f9 { return grade }
-  fail bad(place, "{word} isn't a grade from A1 to E8")
+  fail bad(location, "{word} isn't a grade from A1 to E8")
 }
 
-fn RulesEntry.check_exam_groups(self, groups: [List<Code>], place: Str) {
-  if groups.is_empty() { fail bad(place, "it's empty") }
+fn RulesEntry.check_exam_groups(self, groups: [List<Code>], location: Str) {
+  if groups.is_empty() { fail bad(location, "it's empty") }
   for group in groups {
-    check_list(group, place)
-    check_known(group, @exams(), place)
+    check_list(group, location)
+    check_known(group, @exams(), location)
   }
 }
 
 // Checks that a list has something in it, and nothing twice.
-fn check_list(codes: [Code], place: Str) {
-  if codes.is_empty() { fail bad(place, "it's empty") }
+fn check_list(codes: [Code], location: Str) {
+  if codes.is_empty() { fail bad(location, "it's empty") }
   var seen = Set<Code>()
   for code in codes {
-    if not seen.add(code) { fail bad(place, "{code} is listed twice") }
+    if not seen.add(code) { fail bad(location, "{code} is listed twice") }
   }
 }
 
-fn check_known(codes: [Code], known: [Code], place: Str) {
+fn check_known(codes: [Code], known: [Code], location: Str) {
   for code in codes {
     if not known.has(code) {
-      fail bad(place, "{code} isn't listed at the top of the file")
+      fail bad(location, "{code} isn't listed at the top of the file")
     }
   }
 }

@@ -85,17 +85,17 @@ test "any other value for places is refused, with where it is" {
 
 // ## Any value, in any file
 
-// The tree with one value replaced, for each value in it, and the place of that value.
-fn replacements(tree: json.Tree, place: Str, wrong: json.Tree) -> List<(Text, json.Tree)> {
-  var found: List<(Text, json.Tree)> = [(place.trim_prefix("."), wrong)]
+// The tree with one value replaced, for each value in it, and the location of that value.
+fn replacements(tree: json.Tree, location: Str, wrong: json.Tree) -> List<(Text, json.Tree)> {
+  var found: List<(Text, json.Tree)> = [(location.trim_prefix("."), wrong)]
   match tree {
     :list(items) => for i, item in items {
-      for (at, changed) in replacements(item, "{place}[{i}]", wrong) {
+      for (at, changed) in replacements(item, "{location}[{i}]", wrong) {
         found.push((at, :list(items[..i] + [changed] + items[i + 1..])))
       }
     }
     :object(members) => for i, name in members.value.names {
-      for (at, changed) in replacements(members.value.values[i], "{place}.{name}", wrong) {
+      for (at, changed) in replacements(members.value.values[i], "{location}.{name}", wrong) {
         var whole = copy tree
         expect whole.put(name, changed)
         found.push((at, whole))
@@ -111,15 +111,17 @@ fn replacements(tree: json.Tree, place: Str, wrong: json.Tree) -> List<(Text, js
 fn spoiled(seed: u64, wrong: json.Tree) -> List<(Text, Text)> {
   var rng = random.new(seed)
   tree = json.parse(drawn.rules_file(drawn.courses(edit rng))).root().tree()
-  replacements(tree, "", wrong)[1..].map(((place, changed)) => (place, changed.json()))
+  replacements(tree, "", wrong)[1..].map(((location, changed)) => (location, changed.json()))
 }
 
-test "an error begins with the place of the value that's wrong" (seed: u64) {
-  for (place, contents) in spoiled(seed, :bool(true)) {
-    expect problem(contents).starts_with("{place}: must be ")
+test "an error begins with the location of the value that's wrong" (seed: u64) {
+  for (location, contents) in spoiled(seed, :bool(true)) {
+    expect problem(contents).starts_with("{location}: must be ")
   }
 }
 
-test "a null anywhere is refused, with its place" (seed: u64) {
-  for (place, contents) in spoiled(seed, :null) { expect problem(contents) == "{place}: is null" }
+test "a null anywhere is refused, with its location" (seed: u64) {
+  for (location, contents) in spoiled(seed, :null) {
+    expect problem(contents) == "{location}: is null"
+  }
 }

@@ -91,8 +91,8 @@ pub spec fn missing_lines(gap: Shortfall) -> [[u8]] {
   })
 }
 
-spec fn filled(heading: [u8], place: Requirement?, filler: Result?) -> [[u8]] {
-  (some(requirement), some(each)) = (place, filler) else return []
+spec fn filled(heading: [u8], wanted: Requirement?, filler: Result?) -> [[u8]] {
+  (some(requirement), some(each)) = (wanted, filler) else return []
   [heading + " " + requirement.name + ": " + graded(each) + " FROM " + named(each.sitting)]
 }
 
