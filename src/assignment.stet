@@ -1,9 +1,9 @@
 // Gives each requirement a subject of its own, in the way that needs the fewest new grades.
 //
 // A library proposes the subjects, and promises nothing that a proof could use. So its answer goes
-// through `certificate.check`, and a wrong one ends the connection before any advice is sent.
+// through `cheapest.check`, and a wrong one ends the connection before any advice is sent.
 import graph
-import ./certificate { Assignment }
+import ./cheapest { Assignment }
 import ./names { Code }
 import ./results { Result }
 import ./rules { Requirement }
@@ -35,10 +35,10 @@ pub fn CostTable.new(requirements: [Requirement]) -> CostTable {
 
 pub fn CostTable.assign(self, available: [Result]) -> Assignment {
   claim result.fits(@requirements) and result.draws_on(available)
-  claim certificate.needs_at_least(result.missing_count(), @requirements, available)
+  claim cheapest.needs_at_least(result.missing_count(), @requirements, available)
 
   (picks, prices) = @propose(available)
-  certificate.check(@requirements, available, picks, prices)
+  cheapest.check(@requirements, available, picks, prices)
     else panic("every route can be met, and the library finds the cheapest way")
 }
 

@@ -5,7 +5,7 @@
 // So every requirement is given a subject of its own, whether or not the applicant has passed it,
 // in the way that needs the fewest new grades.
 import ./assignment { CostTable }
-import ./certificate { Assignment, needs_at_least, new_grades, would_fill }
+import ./cheapest { Assignment, needs_at_least, new_grades, would_fill }
 import ./combinations { covers, is_permitted }
 import ./eligibility { Approval, approve }
 import ./names { Code }
