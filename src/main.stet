@@ -9,7 +9,7 @@ import tasks
 import server/config
 import server/listener
 import server/saved_state
-import ./registry { Registry, database }
+import ./register_store { RegisterStore, database }
 import ./rules { Rules }
 import ./rules_file
 import ./talk
@@ -33,11 +33,11 @@ pub fn main() {
         fail config.exit_error(e.exit_code(), "can't keep the register in {named}: {e}")
       }
 
-      with saved_state.Store = take opened, Registry = registry.InFolder {} {
+      with saved_state.Store = take opened, RegisterStore = register_store.InFolder {} {
         database.upkeep().run(() => serve(address, rules))
       }
     }
-    none => with Registry = registry.NoFolder {} { serve(address, rules) }
+    none => with RegisterStore = register_store.NoFolder {} { serve(address, rules) }
   }
 
   if not has_listened { tasks.quit(1) }

@@ -1,4 +1,4 @@
-// One clerk's dialogue. Nothing here waits, or uses the register: see registrar.stet for that.
+// One clerk's dialogue. Nothing here waits or uses the register, as register_commands.stet does.
 import ./advice
 import ./answers { is_answer, is_verdict }
 import ./application { Application }
@@ -128,7 +128,7 @@ spec fn is_carried_out(
     return after is some(new) and new.applicant == number and new.is_blank()
   }
 
-  // The registrar's claims say which grades a recalled applicant has.
+  // The claims in register_commands.stet say which grades a recalled applicant has.
   if command is :register(:recall(number)) {
     return after is some(new)
       and new.applicant == number
@@ -216,7 +216,7 @@ fn Session.run(edit self, rules: Rules, command: Command) -> Text fails Refusal 
     :resit => advise_resit(@entry(), rules)
     :courses => replies.courses(rules)
     :rules(code) => replies.course_rules(rules.course(code))
-    :register(_) => fail Refusal.no_register  // If there is one, the registrar gets these.
+    :register(_) => fail Refusal.no_register  // If there is one, register_commands.run gets these.
     :help => replies.help(rules)
     :quit => replies.ok("BYE")
   }

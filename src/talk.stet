@@ -4,8 +4,8 @@ import net
 import server/listener
 import ./protocol { Line }
 import ./refusal { Refusal }
-import ./registrar
-import ./registry { Registry }
+import ./register_commands
+import ./register_store { RegisterStore }
 import ./replies
 import ./rules { Rules }
 import ./session { Session }
@@ -84,20 +84,25 @@ fn answer(edit dialogue: Session, rules: Rules, line: Line) -> Text {
   claim if succeeds { dialogue.is_at_named_sitting(old dialogue, line, result) }
 
   // The registrar gets this line's request and the saved register, and its reply is the answer.
-  claim before registrar.run(_, given, register, asked) {
+  claim before register_commands.run(_, given, register, asked) {
     given == rules
       and line == :command(:register(asked))
-      and last Registry.saved returned latest
+      and last RegisterStore.saved returned latest
       and latest is some(saved)
       and identical(saved.value, register)
   }
 
   claim if succeeds and line is :command(:register(_)) {
-    registrar.run returned result or "ERR ".bytes.is_prefix_of(result)
+    register_commands.run returned result or "ERR ".bytes.is_prefix_of(result)
   }
 
-  if line is :command(:register(request)) and Registry.saved() is some(register) {
-    return registrar.run(edit dialogue, rules, register.value, request) catch Refusal(reason) {
+  if line is :command(:register(request)) and RegisterStore.saved() is some(register) {
+    return register_commands.run(
+      edit dialogue,
+      rules,
+      register.value,
+      request,
+    ) catch Refusal(reason) {
       dialogue.refuse(line, reason)
     }
   }

@@ -6,15 +6,15 @@ import ./names { Code }
 import ./protocol { Request }
 import ./refusal { Refusal }
 import ./register { Register }
-import ./registry { Registry }
+import ./register_store { RegisterStore }
 import ./replies
 import ./rules { Rules }
 import ./session { Session }
 import ./transfer { Transfer }
 import ./wording
 
-// `register` is as it was when the line arrived, so the registry checks a change again as it saves
-// it. Checking here first gets the clerk the real reason even while the disk is refusing changes.
+// `register` is as it was when the line arrived, so the store checks a change again as it saves it.
+// Checking here first gets the clerk the real reason even while the disk is refusing changes.
 pub fn run(edit dialogue: Session, rules: Rules, register: Register, request: Request) -> Text {
   claim if fails or request is not :recall(_) { identical(dialogue, old dialogue) }
   claim if request is :record(applicant) | :recall(applicant) {
@@ -34,14 +34,14 @@ pub fn run(edit dialogue: Session, rules: Rules, register: Register, request: Re
   }
 
   // Only an ADMIT admits, and then it's the clerk's own applicant, to the course that they named.
-  claim before Registry.admit(proposed) {
+  claim before RegisterStore.admit(proposed) {
     request == :admit(proposed.course.code)
       and rules.courses.has(proposed.course)
       and identical((old dialogue).current, some(proposed.entry))
   }
 
-  claim before Registry.withdraw(applicant, code) { request == :withdraw(applicant, code) }
-  claim before Registry.move(proposed) {
+  claim before RegisterStore.withdraw(applicant, code) { request == :withdraw(applicant, code) }
+  claim before RegisterStore.move(proposed) {
     request == :move(proposed.applicant, proposed.from, proposed.to.code)
       and rules.courses.has(proposed.to)
   }
@@ -68,7 +68,7 @@ fn admit(dialogue: Session, rules: Rules, register: Register, code: Code) -> Tex
   // OK is only sent for an admission that was saved, and shows what was saved.
   claim if succeeds {
     dialogue.current is some(admitted)
-      and any Registry.admit(_) returned outcome {
+      and any RegisterStore.admit(_) returned outcome {
         outcome is :admitted(saved)
           and result == wording.admission("ADMITTED", admitted.applicant, saved)
       }
@@ -80,7 +80,7 @@ fn admit(dialogue: Session, rules: Rules, register: Register, code: Code) -> Tex
   // Only a shutdown cancels the search.
   proposed = cores.compute(() => Candidate(entry, course)) else fail listener.EndReason.draining
   _ = register.check_admission(proposed)
-  match Registry.admit(proposed) {
+  match RegisterStore.admit(proposed) {
     :admitted(added) => replies.admission("ADMITTED", entry.applicant, added)
     :refused(reason) => fail reason
     :timed_out | :canceled | :malformed => fail Refusal.not_saved
@@ -97,12 +97,12 @@ fn list(rules: Rules, register: Register, code: Code) -> Text fails Refusal {
 
 fn withdraw(register: Register, applicant: Code, code: Code) -> Text fails Refusal {
   claim if succeeds {
-    Registry.withdraw returned :withdrawn
+    RegisterStore.withdraw returned :withdrawn
       and result == wording.ok("WITHDRAWN " + applicant + " " + code, [])
   }
 
   register.check_withdrawal(applicant, code)
-  match Registry.withdraw(applicant, code) {
+  match RegisterStore.withdraw(applicant, code) {
     :withdrawn => replies.ok("WITHDRAWN {applicant} {code}")
     :refused(reason) => fail reason
     :timed_out | :canceled | :malformed => fail Refusal.not_saved
@@ -111,7 +111,7 @@ fn withdraw(register: Register, applicant: Code, code: Code) -> Text fails Refus
 
 fn move(rules: Rules, register: Register, applicant: Code, from: Code, to: Code) -> Text {
   claim if succeeds {
-    any Registry.move(_) returned outcome {
+    any RegisterStore.move(_) returned outcome {
       outcome is :moved(saved) and result == wording.moved(applicant, from, saved)
     }
   }
@@ -124,7 +124,7 @@ fn move(rules: Rules, register: Register, applicant: Code, from: Code, to: Code)
   proposed = cores.compute(() => Transfer(applicant, from, course, held.results))
     else fail listener.EndReason.draining
   _ = register.check_move(proposed)
-  match Registry.move(proposed) {
+  match RegisterStore.move(proposed) {
     :moved(saved) => replies.moved(applicant, from, saved)
     :refused(reason) => fail reason
     :timed_out | :canceled | :malformed => fail Refusal.not_saved

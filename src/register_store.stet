@@ -10,7 +10,7 @@ import ./transfer { Transfer }
 
 pub const database = saved_state.Database<Register>.new()
 
-pub port Registry {
+pub port RegisterStore {
   // The register as it is on the disk, or none if the server keeps none.
   saved() readonly -> Frozen<Register>?
 
@@ -23,10 +23,10 @@ pub port Registry {
 // It has to be provided inside the open `database`.
 pub data InFolder {}
 
-pub InFolder is Registry {
+pub InFolder is RegisterStore {
   fn saved(self) -> Frozen<Register>? { database.state() }
 
-  fn admit(self, proposed: Candidate) -> Registry.admit {
+  fn admit(self, proposed: Candidate) -> RegisterStore.admit {
     claim before Register.admit(_, given) { identical(given, proposed) }
     claim if result is :admitted(saved) {
       saved_state.Database<Register>.change<Admission> returned saved
@@ -40,7 +40,7 @@ pub InFolder is Registry {
     :admitted(added)
   }
 
-  fn withdraw(self, applicant: Code, course: Code) -> Registry.withdraw {
+  fn withdraw(self, applicant: Code, course: Code) -> RegisterStore.withdraw {
     claim before Register.withdraw(_, named, from) { named == applicant and from == course }
     claim if result is :withdrawn {
       saved_state.Database.change returned _ and Register.withdraw returned _
@@ -56,7 +56,7 @@ pub InFolder is Registry {
     :withdrawn
   }
 
-  fn move(self, proposed: Transfer) -> Registry.move {
+  fn move(self, proposed: Transfer) -> RegisterStore.move {
     claim before Register.move(_, given) { identical(given, proposed) }
     claim if result is :moved(saved) {
       saved_state.Database<Register>.change<Admission> returned saved
@@ -73,12 +73,14 @@ pub InFolder is Registry {
 
 pub data NoFolder {}
 
-pub NoFolder is Registry {
+pub NoFolder is RegisterStore {
   fn saved(self) -> Frozen<Register>? { none }
 
-  fn admit(self, _proposed: Candidate) -> Registry.admit { :refused(:no_register) }
+  fn admit(self, _proposed: Candidate) -> RegisterStore.admit { :refused(:no_register) }
 
-  fn withdraw(self, _applicant: Code, _course: Code) -> Registry.withdraw { :refused(:no_register) }
+  fn withdraw(self, _applicant: Code, _course: Code) -> RegisterStore.withdraw {
+    :refused(:no_register)
+  }
 
-  fn move(self, _proposed: Transfer) -> Registry.move { :refused(:no_register) }
+  fn move(self, _proposed: Transfer) -> RegisterStore.move { :refused(:no_register) }
 }
