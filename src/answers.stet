@@ -33,7 +33,7 @@ pub spec fn is_answer(reply: [u8], command: Command, current: Application?, rule
         plan.is_smallest(course, entry.entered()) and reply == wording.resit(course.code, plan)
       }
     }
-    :applicant(_) | :courses | :rules(_) | :register(_) | :help | :quit => true
+    :applicant(_) | :courses | :rules(_) | :request(_) | :help | :quit => true
   }
 }
 

@@ -143,7 +143,7 @@ fn Desk.follow(edit self, step: Step, lines: [Text], courses: [Course], edit sha
       }
 
       @open = sitting
-      @withdraw()
+      @end_confirmation()
       expect lines == ["OK SITTING {model.named(sitting)}"]
     }
     :grade(typed) => {
@@ -153,26 +153,26 @@ fn Desk.follow(edit self, step: Step, lines: [Text], courses: [Course], edit sha
         @entered.push(Result { sitting, subject, grade })
       }
 
-      @withdraw()
+      @end_confirmation()
       expect lines == ["OK ADDED {typed.size} TO {model.named(sitting)}"]
     }
     :remove(subject) => {
       at = @position(@sitting(), subject) else fail refused("NOT-ENTERED")
       _ = @entered.remove(at)
-      @withdraw()
+      @end_confirmation()
       expect lines == ["OK REMOVED {subject}"]
     }
     :drop => {
       sitting = @sitting()
       @entered.retain(each => each.sitting != sitting)
       @open = none
-      @withdraw()
+      @end_confirmation()
       expect lines == ["OK DROPPED {model.named(sitting)}"]
     }
     :read_back => {
       number = @number()
       if @entered.is_empty() { fail refused("NO-GRADES") }
-      @withdraw()
+      @end_confirmation()
       @is_read_back = true
       expect lines == @listing() + ["OK READBACK {number} send CONFIRM if this is right"]
     }
@@ -292,7 +292,7 @@ fn Desk.position(self, sitting: Sitting, subject: Code) -> Size? {
   @entered.find_where(each => each.sitting == sitting and each.subject == subject)
 }
 
-fn Desk.withdraw(edit self) {
+fn Desk.end_confirmation(edit self) {
   (@is_read_back, @is_confirmed, @failed) = (false, false, none)
 }
 

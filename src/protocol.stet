@@ -17,7 +17,7 @@ pub type Command =
   | resit
   | courses
   | rules(course: Code)
-  | register(Request)
+  | request(Request)
   | help
   | quit
 
@@ -25,7 +25,7 @@ pub type Command =
 pub type Request =
   | admit(course: Code)
   | record(applicant: Code)
-  | list(course: Code)
+  | register(course: Code)
   | withdraw(applicant: Code, course: Code)
   | move(applicant: Code, from: Code, to: Code)
   | recall(applicant: Code)
@@ -76,12 +76,12 @@ spec fn spells(words: [[u8]], command: Command) -> Bool {
     :resit => words == ["RESIT"]
     :courses => words == ["COURSES"]
     :rules(course) => words == ["RULES", course]
-    :register(:admit(course)) => words == ["ADMIT", course]
-    :register(:record(applicant)) => words == ["RECORD", applicant]
-    :register(:list(course)) => words == ["REGISTER", course]
-    :register(:withdraw(applicant, course)) => words == ["WITHDRAW", applicant, course]
-    :register(:move(applicant, from, to)) => words == ["MOVE", applicant, from, to]
-    :register(:recall(applicant)) => words == ["RECALL", applicant]
+    :request(:admit(course)) => words == ["ADMIT", course]
+    :request(:record(applicant)) => words == ["RECORD", applicant]
+    :request(:register(course)) => words == ["REGISTER", course]
+    :request(:withdraw(applicant, course)) => words == ["WITHDRAW", applicant, course]
+    :request(:move(applicant, from, to)) => words == ["MOVE", applicant, from, to]
+    :request(:recall(applicant)) => words == ["RECALL", applicant]
     :help => words == ["HELP"]
     :quit => words == ["QUIT"]
   }
@@ -153,14 +153,14 @@ fn parse(line: [u8]) -> Command fails Refusal {
     ["RESIT"] => :resit
     ["COURSES"] => :courses
     ["RULES", course] => :rules(parse_code(course))
-    ["ADMIT", course] => :register(:admit(parse_code(course)))
-    ["RECORD", applicant] => :register(:record(parse_code(applicant)))
-    ["REGISTER", course] => :register(:list(parse_code(course)))
+    ["ADMIT", course] => :request(:admit(parse_code(course)))
+    ["RECORD", applicant] => :request(:record(parse_code(applicant)))
+    ["REGISTER", course] => :request(:register(parse_code(course)))
     ["WITHDRAW", applicant, course] =>
-      :register(:withdraw(parse_code(applicant), parse_code(course)))
+      :request(:withdraw(parse_code(applicant), parse_code(course)))
     ["MOVE", applicant, from, to] =>
-      :register(:move(parse_code(applicant), parse_code(from), parse_code(to)))
-    ["RECALL", applicant] => :register(:recall(parse_code(applicant)))
+      :request(:move(parse_code(applicant), parse_code(from), parse_code(to)))
+    ["RECALL", applicant] => :request(:recall(parse_code(applicant)))
     ["HELP"] => :help
     ["QUIT"] => :quit
     [first, ..] if Verb.from_name(first.lower_ascii()) is some(verb) =>

@@ -213,7 +213,7 @@ pub fn Register.admit(edit self, proposed: Candidate) -> Admission fails Refusal
   added
 }
 
-pub fn Register.check_withdrawal(self, applicant: Code, course: Code) fails Refusal {
+pub fn Register.check_admitted_to(self, applicant: Code, course: Code) fails Refusal {
   claim succeeds == (@saved_for(applicant)?.course == course)
 
   if @admission_of(applicant).course != course { fail Refusal.not_admitted(applicant) }
@@ -226,7 +226,7 @@ pub fn Register.withdraw(edit self, applicant: Code, course: Code) fails Refusal
     @saved_for(applicant) is none and @admissions.differs_only_at(old @admissions, applicant)
   }
 
-  @check_withdrawal(applicant, course)
+  @check_admitted_to(applicant, course)
   @admissions.remove(applicant)
 }
 
@@ -235,7 +235,7 @@ pub fn Register.check_move(self, proposed: Transfer) -> Approval fails Refusal {
   claim succeeds == @may_move(proposed)
   claim if succeeds { proposed.approval == result }
 
-  @check_withdrawal(proposed.applicant, proposed.from)
+  @check_admitted_to(proposed.applicant, proposed.from)
 
   // If the grades differ, the admission that was put forward has been withdrawn since.
   if @admission_of(proposed.applicant).results != proposed.results {

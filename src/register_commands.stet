@@ -53,7 +53,7 @@ pub fn run(edit dialogue: Session, rules: Rules, register: Register, request: Re
   match request {
     :admit(code) => admit(dialogue, rules, register, code)
     :record(applicant) => replies.admission("RECORD", applicant, register.admission_of(applicant))
-    :list(code) => list(rules, register, code)
+    :register(code) => list_admissions(rules, register, code)
     :withdraw(applicant, code) => withdraw(register, applicant, code)
     :move(applicant, from, to) => move(rules, register, applicant, from, to)
     :recall(applicant) => {
@@ -88,7 +88,7 @@ fn admit(dialogue: Session, rules: Rules, register: Register, code: Code) -> Tex
 }
 
 // A course that's gone from the rules is still listed, for as long as it has admissions.
-fn list(rules: Rules, register: Register, code: Code) -> Text fails Refusal {
+fn list_admissions(rules: Rules, register: Register, code: Code) -> Text fails Refusal {
   admitted = register.admitted_to(code)
   course = rules.courses.first_where(course => course.code == code)
   if course is none and admitted.is_empty() { fail Refusal.unknown_course }
@@ -101,7 +101,7 @@ fn withdraw(register: Register, applicant: Code, code: Code) -> Text fails Refus
       and result == wording.ok("WITHDRAWN " + applicant + " " + code, [])
   }
 
-  register.check_withdrawal(applicant, code)
+  register.check_admitted_to(applicant, code)
   match RegisterStore.withdraw(applicant, code) {
     :withdrawn => replies.ok("WITHDRAWN {applicant} {code}")
     :refused(reason) => fail reason
@@ -116,7 +116,7 @@ fn move(rules: Rules, register: Register, applicant: Code, from: Code, to: Code)
     }
   }
 
-  register.check_withdrawal(applicant, from)
+  register.check_admitted_to(applicant, from)
   held = register.admission_of(applicant)
   course = rules.course(to)
 

@@ -34,7 +34,7 @@ pub fn Session.recall(edit self, applicant: Code, saved: [Result]) {
 // the line was meant to begin. Those mustn't go to the last one.
 pub fn Session.refuse(edit self, line: Line, reason: Refusal) -> Text {
   match line {
-    :command(:applicant(_) | :register(:recall(_))) | :invalid(:verb(:applicant | :recall), _) =>
+    :command(:applicant(_) | :request(:recall(_))) | :invalid(:verb(:applicant | :recall), _) =>
       @current = none
     :command(:sitting(_)) | :invalid(:verb(:sitting) | :unknown, _) => {
       if edit @current is some(entry) { entry.close_sitting() }
@@ -65,7 +65,7 @@ pub spec fn Session.has_answered(
 spec fn follows_refusal(line: Line, before: Application?, after: Application?) -> Bool {
   was = before else return after is none
   match line {
-    :command(:applicant(_) | :register(:recall(_))) | :invalid(:verb(:applicant | :recall), _) =>
+    :command(:applicant(_) | :request(:recall(_))) | :invalid(:verb(:applicant | :recall), _) =>
       after is none
     :command(:sitting(_)) | :invalid(:verb(:sitting) | :unknown, _) =>
       after is some(now) and now.has_closed(was)
@@ -78,7 +78,7 @@ spec fn follows_refusal(line: Line, before: Application?, after: Application?) -
 pub spec fn Session.is_at_named_applicant(self, before: Session, line: Line, reply: [u8]) -> Bool {
   now = @current else return true
   match line {
-    :command(:applicant(number) | :register(:recall(number))) =>
+    :command(:applicant(number) | :request(:recall(number))) =>
       now.applicant == number and "OK ".bytes.is_prefix_of(reply)
     :invalid(:verb(:applicant | :recall), _) => false
     else => before.current is some(was) and was.applicant == now.applicant
@@ -129,7 +129,7 @@ spec fn is_carried_out(
   }
 
   // The claims in register_commands.stet say which grades a recalled applicant has.
-  if command is :register(:recall(number)) {
+  if command is :request(:recall(number)) {
     return after is some(new)
       and new.applicant == number
       and new.named_sitting() is none
@@ -140,7 +140,7 @@ spec fn is_carried_out(
     else return after is none
       and command is :courses
         | :rules(_)
-        | :register(:record(_) | :list(_) | :withdraw(_, _) | :move(_, _, _))
+        | :request(:record(_) | :register(_) | :withdraw(_, _) | :move(_, _, _))
         | :help
         | :quit
   now = after else return false
@@ -216,7 +216,7 @@ fn Session.run(edit self, rules: Rules, command: Command) -> Text fails Refusal 
     :resit => advise_resit(@entry(), rules)
     :courses => replies.courses(rules)
     :rules(code) => replies.course_rules(rules.course(code))
-    :register(_) => fail Refusal.no_register  // If there is one, register_commands.run gets these.
+    :request(_) => fail Refusal.no_register  // If there is one, register_commands.run gets these.
     :help => replies.help(rules)
     :quit => replies.ok("BYE")
   }

@@ -68,7 +68,7 @@ pub fn handle_connection(edit connection: listener.Connection, rules: Rules) {
     // A bad line leaves the connection open, or a typing slip would lose the clerk's work. The
     // listener closes one that begins as HTTP, so a web page can't have a browser send commands.
     connection.send(answer(edit dialogue, rules, line))
-    if line is :command(:register(:admit(_) | :withdraw(_, _) | :move(_, _, _))) {
+    if line is :command(:request(:admit(_) | :withdraw(_, _) | :move(_, _, _))) {
       connection.flush()
     }
 
@@ -86,17 +86,17 @@ fn answer(edit dialogue: Session, rules: Rules, line: Line) -> Text {
   // The registrar gets this line's request and the saved register, and its reply is the answer.
   claim before register_commands.run(_, given, register, asked) {
     given == rules
-      and line == :command(:register(asked))
+      and line == :command(:request(asked))
       and last RegisterStore.saved returned latest
       and latest is some(saved)
       and identical(saved.value, register)
   }
 
-  claim if succeeds and line is :command(:register(_)) {
+  claim if succeeds and line is :command(:request(_)) {
     register_commands.run returned result or "ERR ".bytes.is_prefix_of(result)
   }
 
-  if line is :command(:register(request)) and RegisterStore.saved() is some(register) {
+  if line is :command(:request(request)) and RegisterStore.saved() is some(register) {
     return register_commands.run(
       edit dialogue,
       rules,
