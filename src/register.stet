@@ -6,7 +6,7 @@ import ./candidate { Candidate }
 import ./eligibility { Approval }
 import ./names { Code }
 import ./refusal { Refusal }
-import ./results { Sitting, SittingKey, has_sat, sittings_of }
+import ./results { Result, Sitting, SittingKey, has_sat, sittings_of }
 import ./rules { Course }
 import ./transfer { Transfer }
 
@@ -201,16 +201,21 @@ pub fn Register.admit(edit self, proposed: Candidate) -> Admission fails Refusal
   claim @shares_nothing_new(old self)
 
   approval = @check_admission(proposed)
-  added = Admission {
-    course: proposed.course.code,
-    serial: @next_serial,
-    results: proposed.entry.confirmed_results(),
-    used: used_grades(approval),
-  }
-
+  added = @next_admission(proposed.course.code, proposed.entry.confirmed_results(), approval)
   @admissions.insert(proposed.entry.applicant, added)
-  @next_serial += 1
   added
+}
+
+// It takes the next serial, which puts it at the end of its course's list.
+fn Register.next_admission(
+  edit self,
+  course: Code,
+  confirmed: [Result],
+  approval: Approval,
+) -> Admission {
+  serial = @next_serial
+  @next_serial += 1
+  Admission { course, serial, results: confirmed, used: used_grades(approval) }
 }
 
 pub fn Register.check_admitted_to(self, applicant: Code, course: Code) fails Refusal {
@@ -272,14 +277,7 @@ pub fn Register.move(edit self, proposed: Transfer) -> Admission fails Refusal {
   claim @shares_nothing_new(old self)
 
   approval = @check_move(proposed)
-  moved = Admission {
-    course: proposed.to.code,
-    serial: @next_serial,
-    results: proposed.results,
-    used: used_grades(approval),
-  }
-
+  moved = @next_admission(proposed.to.code, proposed.results, approval)
   @admissions.put(proposed.applicant, moved)
-  @next_serial += 1
   moved
 }
