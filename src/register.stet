@@ -129,7 +129,7 @@ spec fn Register.may_move(self, proposed: Transfer) -> Bool {
     and @has_place_on(proposed.to)
 }
 
-// ## Reading and changing it
+// ## Reading it
 
 pub fn Register.new() -> Register {
   claim every applicant: Code { result.saved_for(applicant) is none }
@@ -156,6 +156,40 @@ fn Register.holders_of(self, sitting: Sitting) -> List<Code> {
   @admissions.all_with_key(it => it.sitting, sitting.key()).keys()
 }
 
+// ## Changing it
+
+pub type Change = admit(Candidate) | withdraw(applicant: Code, course: Code) | move(Transfer)
+
+// Fails as `apply` would.
+pub fn Register.check(self, change: Change) fails Refusal {
+  match change {
+    :admit(proposed) => _ = @check_admission(proposed)
+    :withdraw(applicant, course) => _ = @check_admitted_to(applicant, course)
+    :move(proposed) => _ = @check_move(proposed)
+  }
+}
+
+// Returns the applicant's new admission, or the one that was withdrawn.
+pub fn Register.apply(edit self, change: Change) -> Admission fails Refusal {
+  claim before Register.admit(_, proposed) { identical(change, Change.admit(proposed)) }
+  claim before Register.withdraw(_, applicant, course) {
+    identical(change, Change.withdraw(applicant, course))
+  }
+
+  claim before Register.move(_, proposed) { identical(change, Change.move(proposed)) }
+  claim if succeeds {
+    Register.admit returned result
+      or Register.withdraw returned result
+      or Register.move returned result
+  }
+
+  match change {
+    :admit(proposed) => @admit(proposed)
+    :withdraw(applicant, course) => @withdraw(applicant, course)
+    :move(proposed) => @move(proposed)
+  }
+}
+
 fn Register.check_places(self, course: Course) fails Refusal {
   require @admissions.size() < 1 << 50  // The store counts no higher, and no register comes near.
   claim succeeds == @has_place_on(course)
@@ -165,7 +199,7 @@ fn Register.check_places(self, course: Course) fails Refusal {
 }
 
 // Fails if the candidate can't be admitted. The refusals are in the order that README.md gives.
-pub fn Register.check_admission(self, proposed: Candidate) -> Approval fails Refusal {
+fn Register.check_admission(self, proposed: Candidate) -> Approval fails Refusal {
   claim succeeds == @may_admit(proposed)
   claim if succeeds { proposed.approval == result }
 
@@ -184,7 +218,7 @@ pub fn Register.check_admission(self, proposed: Candidate) -> Approval fails Ref
   approval
 }
 
-pub fn Register.admit(edit self, proposed: Candidate) -> Admission fails Refusal {
+fn Register.admit(edit self, proposed: Candidate) -> Admission fails Refusal {
   claim succeeds == (old self).may_admit(proposed)
   claim if fails { identical(self, old self) }
   claim if succeeds {
@@ -218,34 +252,36 @@ fn Register.next_admission(
   Admission { course, serial, results: confirmed, used: used_grades(approval) }
 }
 
-pub fn Register.check_admitted_to(self, applicant: Code, course: Code) fails Refusal {
+pub fn Register.check_admitted_to(self, applicant: Code, course: Code) -> Admission fails Refusal {
   claim succeeds == (@saved_for(applicant)?.course == course)
+  claim if succeeds { @saved_for(applicant) == result }
 
-  if @admission_of(applicant).course != course { fail Refusal.not_admitted(applicant) }
+  held = @admission_of(applicant)
+  if held.course != course { fail Refusal.not_admitted(applicant) }
+  held
 }
 
-pub fn Register.withdraw(edit self, applicant: Code, course: Code) fails Refusal {
+fn Register.withdraw(edit self, applicant: Code, course: Code) -> Admission fails Refusal {
   claim succeeds == ((old self).saved_for(applicant)?.course == course)
   claim if fails { identical(self, old self) }
   claim if succeeds {
     @saved_for(applicant) is none and @admissions.differs_only_at(old @admissions, applicant)
   }
 
-  @check_admitted_to(applicant, course)
+  removed = @check_admitted_to(applicant, course)
   @admissions.remove(applicant)
+  removed
 }
 
 // Fails if the applicant can't be moved. The refusals are in the order that README.md gives.
-pub fn Register.check_move(self, proposed: Transfer) -> Approval fails Refusal {
+fn Register.check_move(self, proposed: Transfer) -> Approval fails Refusal {
   claim succeeds == @may_move(proposed)
   claim if succeeds { proposed.approval == result }
 
-  @check_admitted_to(proposed.applicant, proposed.from)
+  held = @check_admitted_to(proposed.applicant, proposed.from)
 
   // If the grades differ, the admission that was put forward has been withdrawn since.
-  if @admission_of(proposed.applicant).results != proposed.results {
-    fail Refusal.not_admitted(proposed.applicant)
-  }
+  if held.results != proposed.results { fail Refusal.not_admitted(proposed.applicant) }
 
   if proposed.to.code == proposed.from { fail Refusal.already_admitted(proposed.from) }
   approval =
@@ -254,7 +290,7 @@ pub fn Register.check_move(self, proposed: Transfer) -> Approval fails Refusal {
   approval
 }
 
-pub fn Register.move(edit self, proposed: Transfer) -> Admission fails Refusal {
+fn Register.move(edit self, proposed: Transfer) -> Admission fails Refusal {
   claim succeeds == (old self).may_move(proposed)
   claim if fails { identical(self, old self) }
   claim if succeeds {

@@ -64,7 +64,7 @@ test "a withdrawal frees the place and the sittings, if it names the right cours
   expect register.withdraw("BAYO", "X") fails :not_admitted("BAYO")
   expect register.admitted_to("X") == ["ADA"]
 
-  register.withdraw("ADA", "X")
+  _ = register.withdraw("ADA", "X")
   expect register.admission_of("ADA") fails :not_admitted("ADA")
   expect register.admit(candidate_for(course("X", 1), "BAYO", [2024, 2025])) succeeds
 }
@@ -80,7 +80,7 @@ test "a course lists only its own admissions, oldest first" {
   expect register.admitted_to("X") == applicants
   expect register.admitted_to("Y").is_empty()
 
-  register.withdraw("P20", "X")
+  _ = register.withdraw("P20", "X")
   _ = register.admit(candidate_for(course("X"), "P20", [2000]))
   expect register.admitted_to("X") == applicants[1..] + applicants[..1]
 }
@@ -149,7 +149,7 @@ test "a move is refused if its admission was withdrawn, even if there's a new on
   var register = Register()
   _ = register.admit(candidate_for(course("X"), "ADA", [2024]))
   proposed = register.transfer("ADA", "X", course("Y"))
-  register.withdraw("ADA", "X")
+  _ = register.withdraw("ADA", "X")
   expect register.move(proposed) fails :not_admitted("ADA")
 
   _ = register.admit(candidate_for(course("X"), "ADA", [2025]))

@@ -1,11 +1,12 @@
 // Carries out the commands that use the register. Unlike a session's own, these may wait.
 import cores
 import server/listener
+import ./admission { Admission }
 import ./candidate { Candidate }
 import ./names { Code }
 import ./protocol { Request }
 import ./refusal { Refusal }
-import ./register { Register }
+import ./register { Change, Register }
 import ./register_store { RegisterStore }
 import ./replies
 import ./rules { Rules }
@@ -13,8 +14,6 @@ import ./session { Session }
 import ./transfer { Transfer }
 import ./wording
 
-// `register` is as it was when the line arrived, so the store checks a change again as it saves it.
-// Checking here first gets the clerk the real reason even while the disk is refusing changes.
 pub fn run(edit dialogue: Session, rules: Rules, register: Register, request: Request) -> Text {
   claim if fails or request is not :recall(_) { identical(dialogue, old dialogue) }
   claim if request is :record(applicant) | :recall(applicant) {
@@ -33,17 +32,16 @@ pub fn run(edit dialogue: Session, rules: Rules, register: Register, request: Re
       and result == wording.ok("RECALLED " + applicant + " " + saved.course, [])
   }
 
-  // Only an ADMIT admits, and then it's the clerk's own applicant, to the course that they named.
-  claim before RegisterStore.admit(proposed) {
-    request == :admit(proposed.course.code)
-      and rules.courses.has(proposed.course)
-      and identical((old dialogue).current, some(proposed.entry))
-  }
-
-  claim before RegisterStore.withdraw(applicant, code) { request == :withdraw(applicant, code) }
-  claim before RegisterStore.move(proposed) {
-    request == :move(proposed.applicant, proposed.from, proposed.to.code)
-      and rules.courses.has(proposed.to)
+  // The only change is the one that was asked for, and ADMIT's is for the clerk's own applicant.
+  claim before RegisterStore.apply(change) {
+    match change {
+      :admit(proposed) => request == :admit(proposed.course.code)
+        and rules.courses.has(proposed.course)
+        and identical((old dialogue).current, some(proposed.entry))
+      :withdraw(applicant, code) => request == :withdraw(applicant, code)
+      :move(proposed) => request == :move(proposed.applicant, proposed.from, proposed.to.code)
+        and rules.courses.has(proposed.to)
+    }
   }
 
   claim if succeeds and request is :admit(_) { admit returned result }
@@ -67,11 +65,9 @@ pub fn run(edit dialogue: Session, rules: Rules, register: Register, request: Re
 fn admit(dialogue: Session, rules: Rules, register: Register, code: Code) -> Text {
   // OK is only sent for an admission that was saved, and shows what was saved.
   claim if succeeds {
-    dialogue.current is some(admitted)
-      and any RegisterStore.admit(_) returned outcome {
-        outcome is :admitted(saved)
-          and result == wording.admission("ADMITTED", admitted.applicant, saved)
-      }
+    dialogue.current is some(admitted) and any save(_, change) returned saved {
+      change is :admit(_) and result == wording.admission("ADMITTED", admitted.applicant, saved)
+    }
   }
 
   entry = dialogue.current else fail Refusal.no_applicant
@@ -79,12 +75,7 @@ fn admit(dialogue: Session, rules: Rules, register: Register, code: Code) -> Tex
 
   // Only a shutdown cancels the search.
   proposed = cores.compute(() => Candidate(entry, course)) else fail listener.EndReason.draining
-  _ = register.check_admission(proposed)
-  match RegisterStore.admit(proposed) {
-    :admitted(added) => replies.admission("ADMITTED", entry.applicant, added)
-    :refused(reason) => fail reason
-    :timed_out | :canceled | :malformed => fail Refusal.not_saved
-  }
+  replies.admission("ADMITTED", entry.applicant, save(register, :admit(proposed)))
 }
 
 // A course that's gone from the rules is still listed, for as long as it has admissions.
@@ -97,35 +88,42 @@ fn list_admissions(rules: Rules, register: Register, code: Code) -> Text fails R
 
 fn withdraw(register: Register, applicant: Code, code: Code) -> Text fails Refusal {
   claim if succeeds {
-    RegisterStore.withdraw returned :withdrawn
+    (any save(_, change) returned _ { change is :withdraw(_, _) })
       and result == wording.ok("WITHDRAWN " + applicant + " " + code, [])
   }
 
-  register.check_admitted_to(applicant, code)
-  match RegisterStore.withdraw(applicant, code) {
-    :withdrawn => replies.ok("WITHDRAWN {applicant} {code}")
-    :refused(reason) => fail reason
-    :timed_out | :canceled | :malformed => fail Refusal.not_saved
-  }
+  _ = save(register, :withdraw(applicant, code))
+  replies.ok("WITHDRAWN {applicant} {code}")
 }
 
 fn move(rules: Rules, register: Register, applicant: Code, from: Code, to: Code) -> Text {
   claim if succeeds {
-    any RegisterStore.move(_) returned outcome {
-      outcome is :moved(saved) and result == wording.moved(applicant, from, saved)
+    any save(_, change) returned saved {
+      change is :move(_) and result == wording.moved(applicant, from, saved)
     }
   }
 
-  register.check_admitted_to(applicant, from)
-  held = register.admission_of(applicant)
+  held = register.check_admitted_to(applicant, from)
   course = rules.course(to)
 
   // Only a shutdown cancels the search.
   proposed = cores.compute(() => Transfer(applicant, from, course, held.results))
     else fail listener.EndReason.draining
-  _ = register.check_move(proposed)
-  match RegisterStore.move(proposed) {
-    :moved(saved) => replies.moved(applicant, from, saved)
+  replies.moved(applicant, from, save(register, :move(proposed)))
+}
+
+// `register` is as it was when the line arrived, so the store checks a change again as it saves it.
+// Checking here first gets the clerk the real reason even while the disk is refusing changes.
+fn save(register: Register, change: Change) -> Admission fails Refusal {
+  claim if succeeds {
+    any RegisterStore.apply(given) returned outcome {
+      identical(given, change) and outcome == :applied(result)
+    }
+  }
+
+  register.check(change)
+  match RegisterStore.apply(change) {
+    :applied(affected) => affected
     :refused(reason) => fail reason
     :timed_out | :canceled | :malformed => fail Refusal.not_saved
   }

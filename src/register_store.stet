@@ -2,11 +2,8 @@
 import server/rules
 import server/saved_state
 import ./admission { Admission }
-import ./candidate { Candidate }
-import ./names { Code }
 import ./refusal { Refusal }
-import ./register { Register }
-import ./transfer { Transfer }
+import ./register { Change, Register }
 
 pub const database = saved_state.Database<Register>.new()
 
@@ -14,10 +11,8 @@ pub port RegisterStore {
   // The register as it is on the disk, or none if the server keeps none.
   saved() readonly -> Frozen<Register>?
 
-  // Each of these checks and saves as one step, so no other clerk can come between.
-  admit(proposed: Candidate) within forever -> admitted(Admission) | refused(Refusal)
-  withdraw(applicant: Code, course: Code) within forever -> withdrawn | refused(Refusal)
-  move(proposed: Transfer) within forever -> moved(Admission) | refused(Refusal)
+  // This checks and saves as one step, so no other clerk can come between.
+  apply(change: Change) within forever -> applied(Admission) | refused(Refusal)
 }
 
 // It has to be provided inside the open `database`.
@@ -26,48 +21,18 @@ pub data InFolder {}
 pub InFolder is RegisterStore {
   fn saved(self) -> Frozen<Register>? { database.state() }
 
-  fn admit(self, proposed: Candidate) -> RegisterStore.admit {
-    claim before Register.admit(_, given) { identical(given, proposed) }
-    claim if result is :admitted(saved) {
+  fn apply(self, change: Change) -> RegisterStore.apply {
+    claim before Register.apply(_, given) { identical(given, change) }
+    claim if result is :applied(saved) {
       saved_state.Database<Register>.change<Admission> returned saved
-        and Register.admit returned saved
+        and Register.apply returned saved
     }
 
-    added = database.change(rules.no_caller(), (register, _) => register.admit(proposed)) catch e {
+    affected = database.change(rules.no_caller(), (register, _) => register.apply(change)) catch e {
       return :refused(if e is Refusal(reason) { reason } else { :not_saved })
     }
 
-    :admitted(added)
-  }
-
-  fn withdraw(self, applicant: Code, course: Code) -> RegisterStore.withdraw {
-    claim before Register.withdraw(_, named, from) { named == applicant and from == course }
-    claim if result is :withdrawn {
-      saved_state.Database.change returned _ and Register.withdraw returned _
-    }
-
-    database.change(
-      rules.no_caller(),
-      (register, _) => register.withdraw(applicant, course),
-    ) catch e {
-      return :refused(if e is Refusal(reason) { reason } else { :not_saved })
-    }
-
-    :withdrawn
-  }
-
-  fn move(self, proposed: Transfer) -> RegisterStore.move {
-    claim before Register.move(_, given) { identical(given, proposed) }
-    claim if result is :moved(saved) {
-      saved_state.Database<Register>.change<Admission> returned saved
-        and Register.move returned saved
-    }
-
-    moved = database.change(rules.no_caller(), (register, _) => register.move(proposed)) catch e {
-      return :refused(if e is Refusal(reason) { reason } else { :not_saved })
-    }
-
-    :moved(moved)
+    :applied(affected)
   }
 }
 
@@ -76,11 +41,5 @@ pub data NoFolder {}
 pub NoFolder is RegisterStore {
   fn saved(self) -> Frozen<Register>? { none }
 
-  fn admit(self, _proposed: Candidate) -> RegisterStore.admit { :refused(:no_register) }
-
-  fn withdraw(self, _applicant: Code, _course: Code) -> RegisterStore.withdraw {
-    :refused(:no_register)
-  }
-
-  fn move(self, _proposed: Transfer) -> RegisterStore.move { :refused(:no_register) }
+  fn apply(self, _change: Change) -> RegisterStore.apply { :refused(:no_register) }
 }
