@@ -30,6 +30,13 @@ pub type Request =
   | move(applicant: Code, from: Code, to: Code)
   | recall(applicant: Code)
 
+pub fn Request.changes_register(self) -> Bool {
+  match self {
+    :admit(_) | :withdraw(_, _) | :move(_, _, _) => true
+    :record(_) | :register(_) | :recall(_) => false
+  }
+}
+
 // A line that spells no command still has a first word, which shows what it was meant to be.
 pub type Line = command(Command) | invalid(FirstWord, Refusal)
 

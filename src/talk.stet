@@ -68,10 +68,10 @@ pub fn handle_connection(edit connection: listener.Connection, rules: Rules) {
     // A bad line leaves the connection open, or a typing slip would lose the clerk's work. The
     // listener closes one that begins as HTTP, so a web page can't have a browser send commands.
     connection.send(answer(edit dialogue, rules, line))
-    if line is :command(:request(:admit(_) | :withdraw(_, _) | :move(_, _, _))) {
-      connection.flush()
-    }
 
+    // `send` holds a reply back if more lines have already arrived. The OK for a saved change
+    // mustn't wait for those, or a kill could leave the clerk not knowing that it was saved.
+    if line is :command(:request(request)) and request.changes_register() { connection.flush() }
     if line is :command(:quit) { return }
   }
 }
@@ -83,7 +83,7 @@ fn answer(edit dialogue: Session, rules: Rules, line: Line) -> Text {
   claim if succeeds { dialogue.is_at_named_applicant(old dialogue, line, result) }
   claim if succeeds { dialogue.is_at_named_sitting(old dialogue, line, result) }
 
-  // The registrar gets this line's request and the saved register, and its reply is the answer.
+  // This line's request is run on the saved register, and its reply is the answer.
   claim before register_commands.run(_, given, register, asked) {
     given == rules
       and line == :command(:request(asked))
