@@ -20,6 +20,7 @@ pub type Register {
 
 pub Register is store.Tables
 
+// The store tests both rules after every change, and doesn't save one that breaks either.
 pub Register is saved_state.Stored {
   fn rules(before: Register, after: Register, edit tx: saved_state.Tx) {
     is_fixed = after.admissions.all_changes(before.admissions, (_, was, now) => {
@@ -27,6 +28,7 @@ pub Register is saved_state.Stored {
       joined.course != left.course and joined.results == left.results
     })
 
+    // `keeps_rule` tests a rule as `guard_rule` does, and lets it be proved of every change too.
     kept_is_fixed = tx.keeps_rule("an admission only changes by moving, with its grades", is_fixed)
     proved require kept_is_fixed
 
@@ -36,6 +38,11 @@ pub Register is saved_state.Stored {
     })
 
     tx.guard_rule("a new admission shares no sitting", is_own)
+
+    // `is_own` is about the list that an index gives, which is quick to test, but the prover can't
+    // show it. So what it's for is proved instead, in words that cover every pair of applicants and
+    // can't be run. Only the tests that break a rule on purpose set `skips_proof`, and `keeps_rule`
+    // leaves those out by itself.
     if not tx.skips_proof {
       proved require after.shares_nothing_new(before)
     }
