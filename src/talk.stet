@@ -2,6 +2,7 @@
 import cores
 import net
 import server/listener
+import ./answers { has_answered, is_at_named_applicant, is_at_named_sitting }
 import ./protocol { Line }
 import ./refusal { Refusal }
 import ./register_commands
@@ -79,9 +80,17 @@ pub fn handle_connection(edit connection: listener.Connection, rules: Rules) {
 // A search of every course can take seconds, so it runs on another thread, and other clerks carry
 // on.
 fn answer(edit dialogue: Session, rules: Rules, line: Line) -> Text {
-  claim if succeeds { dialogue.has_answered(old dialogue, rules, line, result) }
-  claim if succeeds { dialogue.is_at_named_applicant(old dialogue, line, result) }
-  claim if succeeds { dialogue.is_at_named_sitting(old dialogue, line, result) }
+  claim if succeeds {
+    has_answered(result, line, old dialogue.current, dialogue.current, rules)
+  }
+
+  claim if succeeds {
+    is_at_named_applicant(result, line, old dialogue.current, dialogue.current)
+  }
+
+  claim if succeeds {
+    is_at_named_sitting(result, line, old dialogue.current, dialogue.current)
+  }
 
   // This line's request is run on the saved register, and its reply is the answer.
   claim before register_commands.run(_, given, register, asked) {
