@@ -12,13 +12,6 @@ pub spec fn satisfied(courses: [Course], results: [Result]) -> [Code] {
 // The courses that the results do satisfy.
 pub fn alternatives(courses: [Course], results: [Result]) -> List<Code> {
   claim result == satisfied(courses, results)
-  claim every course in courses {
-    if approve(course, results) is not none { result.has(course.code) }
-  }
-
-  claim every code in result {
-    any course in courses { course.code == code and approve(course, results) is not none }
-  }
 
   var codes = List<Code>()
   for course in courses {

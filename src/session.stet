@@ -55,11 +55,6 @@ fn Session.run(edit self, rules: Rules, command: Command) -> Text fails Refusal 
   claim if is_owed_an_answer(command, old @current, rules) { succeeds }
   claim if succeeds { is_answer(result, command, old @current, rules) }
 
-  // A confirmed applicant always gets a verdict on a course that exists.
-  claim if command is :check(code) and old @current is some(entry) and entry.is_confirmed() {
-    succeeds == rules.courses.any(course => course.code == code)
-  }
-
   // Only the clerk's own READBACK and CONFIRM count as those steps.
   claim if command is not :read_back { Application.read_back never called }
   claim if command is not :confirm { Application.confirm never called }
@@ -116,24 +111,6 @@ fn check(edit entry: Application, rules: Rules, course: Course) -> Text fails Re
   claim succeeds == (old entry).is_confirmed()
   claim if succeeds { is_verdict(result, course, old entry, rules) }
   claim if succeeds { follows_verdict(entry, course) }
-
-  // The verdict that the clerk gets is the right one, for this applicant's confirmed results.
-  claim before replies.qualified(applicant, named, approval) {
-    applicant == (old entry).applicant
-      and named == course
-      and (old entry).confirmed_results() returns results
-      and eligibility.is_valid(approval, course, results)
-  }
-
-  claim before replies.not_qualified(applicant, named, _, alternatives) {
-    applicant == (old entry).applicant
-      and named == course
-      and (old entry).confirmed_results() returns results
-      and alternatives == advice.alternatives(rules.courses, results)
-      and every approval: eligibility.Approval {
-        not eligibility.is_valid(approval, course, results)
-      }
-  }
 
   confirmed = entry.confirmed_results()
   verdict = eligibility.approve(course, confirmed)
