@@ -1,28 +1,24 @@
-// Follows README.md's steps to copy a register and restore it, whole and cut short. It runs in an
-// empty folder, with the program's path in PROGRAM and a free port in PORT.
+// Follows README.md's steps to copy a register and restore it, whole and cut short.
 import exec
 import io
-import net
-import settings
+import ./server { Server, sample_rules, talk }
 
 const readme: Str = embed "../README.md"
-const sample_rules: [u8] = embed "../rules.json"
 
 fn main() {
-  port = settings.port("PORT") else panic("PORT isn't set")
   io.save("rules.json", sample_rules)
-  first = start(server(port, "tmp/main --listen"))
-  listing = admit_forty(port)
-  stop(first)
+  first = start(server_step("tmp/main --listen"))
+  listing = admit_forty()
+  first.stop(30s)
   expect_success(step("tar -czf"))
 
-  restored = server(port, "DATA_THERE=1 tmp/main")
+  restored = server_step("DATA_THERE=1 tmp/main")
   expect_refusal(restored, 2, "doesn't contain a store")
 
   expect_success(step("mkdir unpacking"))
   second = start(restored)
-  if talk(port, "REGISTER MEDICINE\n") != listing { panic("the restored register differs") }
-  stop(second)
+  if talk("REGISTER MEDICINE\n") != listing { panic("the restored register differs") }
+  second.stop(30s)
 
   // The second half of the admissions is lost after the copy is unpacked.
   expect_success("rm -r restored && {step("mkdir unpacking")}")
@@ -48,19 +44,19 @@ fn step(beginning: Str) -> Text {
   line.trim()
 }
 
-fn server(port: net.Port, beginning: Str) -> Text {
-  "exec env " + step(beginning).replace("tmp/main", `"$PROGRAM"`).replace("7070", "{port}")
+fn server_step(beginning: Str) -> Text {
+  "exec env " + step(beginning).replace("tmp/main", `"$PROGRAM"`).replace("7070", "{server.port()}")
 }
 
 // Returns the course's list.
-fn admit_forty(port: net.Port) -> Text {
+fn admit_forty() -> Text {
   for i in 0..40 {
     grades = "GRADE ENGLISH C6 MATHS C6 PHYSICS C6 CHEMISTRY C6 BIOLOGY C6"
     entry = "APPLICANT APPLICANT-{i}\nSITTING WAEC 2024 {i}\n{grades}\n"
-    _ = talk(port, "{entry}READBACK\nCONFIRM\nADMIT MEDICINE\n")
+    _ = talk("{entry}READBACK\nCONFIRM\nADMIT MEDICINE\n")
   }
 
-  listing = talk(port, "REGISTER MEDICINE\n")
+  listing = talk("REGISTER MEDICINE\n")
   if listing.count("\nADMITTED ") != 40 { panic("not all forty were admitted") }
   listing
 }
@@ -81,25 +77,4 @@ fn expect_refusal(line: Str, exit_code: Int, reason: Str) {
   }
 }
 
-fn start(line: Str) -> exec.Child {
-  :started(child) = exec.start(exec.any_shell("sh", line), exec.Start {
-    output: :pipe,
-    error: :inherit,
-  }) else panic("the server didn't start")
-
-  if Exec.stream(child, :output)?.next() is none { panic("the server didn't start") }
-  child
-}
-
-fn stop(take child: exec.Child) {
-  if exec.stop(child, :term, 30s) is not :exited(0) { panic("the server didn't stop cleanly") }
-}
-
-// Sends the lines on a new connection, and returns all the replies.
-fn talk(port: net.Port, lines: Str) -> Text {
-  clerk = net.connect("127.0.0.1", port)
-  clerk.add("{lines}QUIT\n")
-  var received = List<u8>()
-  while clerk.next() is some(bytes) { received.extend(bytes) }
-  received.utf8_lossy()
-}
+fn start(line: Str) -> Server { server.start_by(exec.any_shell("sh", line)) }

@@ -1,11 +1,6 @@
-// Tries the built server on real sockets, with many clerks and with a large university. It runs in
-// an empty folder, with the program's path in PROGRAM and a free port in PORT.
-import exec
-import io
+// Tries the built server on real sockets, with many clerks and with a large university.
 import net
-import settings
-
-const sample_rules: [u8] = embed "../rules.json"
+import ./server { expect_count, read_to_end, sample_rules, talk }
 
 // Each course asks for A1s in three subjects in a row, and for `credits` more in any subjects.
 data University { courses: Int, subjects: Int, credits: Int }
@@ -22,17 +17,16 @@ const outsized: [University] = [
 ]
 
 fn main() {
-  port = settings.port("PORT") else panic("PORT isn't set")
-  with_server(port, sample_rules, () => many_clerks(port))
-  with_server(port, large.rules(), () => largest_applicant(port))
+  with_server(sample_rules, () => many_clerks())
+  with_server(large.rules(), () => largest_applicant())
   for university in outsized {
-    with_server(port, university.rules(), () => every_question(port, university))
+    with_server(university.rules(), () => every_question(university))
   }
 }
 
-fn many_clerks(port: net.Port) {
+fn many_clerks() {
   var clerks = List<net.Conn>()
-  for _ in 0..100 { clerks.push(net.connect("127.0.0.1", port)) }
+  for _ in 0..100 { clerks.push(server.connect()) }
   for i, clerk in clerks {
     clerk.add("APPLICANT {i}\nSITTING WAEC 2024 W{i}\nGRADE ENGLISH C5 MATHS B3 CRS C6\n")
   }
@@ -51,7 +45,7 @@ fn many_clerks(port: net.Port) {
 
 // Ten sittings of every subject. The A1s that a course needs are spread over three of them, so
 // every pair has to be tried in vain.
-fn largest_applicant(port: net.Port) {
+fn largest_applicant() {
   var script = "APPLICANT ADA\n"
   for sitting in 0..10 {
     script += "SITTING WAEC {2010 + sitting} 1\n"
@@ -60,9 +54,7 @@ fn largest_applicant(port: net.Port) {
     }
   }
 
-  clerk = net.connect("127.0.0.1", port)
-  clerk.add("{script}READBACK\nCONFIRM\nCHECK C0\nNEAREST\nRESIT\nQUIT\n")
-  replies = read_to_end(clerk)
+  replies = talk("{script}READBACK\nCONFIRM\nCHECK C0\nNEAREST\nRESIT\n")
   expect_count(replies, "ERR ", 0)
   expect_count(replies, "OK NOT-QUALIFIED ADA C0 ", 1)
   expect_count(replies, " BY 1\r\n", large.courses - 1)
@@ -71,11 +63,9 @@ fn largest_applicant(port: net.Port) {
 
 // Whatever rules the server loaded, each question is answered in full, and the clerk still has the
 // applicant's results afterward. An F9 fills nothing, so every requirement is missing.
-fn every_question(port: net.Port, university: University) {
-  clerk = net.connect("127.0.0.1", port)
-  clerk.add("APPLICANT ADA\nSITTING WAEC 2024 1\nGRADE S0 F9\nREADBACK\nCONFIRM\n")
-  clerk.add("HELP\nCOURSES\nRULES C0\nCHECK C0\nNEAREST\nRESIT\nREADBACK\nQUIT\n")
-  replies = read_to_end(clerk)
+fn every_question(university: University) {
+  entry = "APPLICANT ADA\nSITTING WAEC 2024 1\nGRADE S0 F9\nREADBACK\nCONFIRM\n"
+  replies = talk("{entry}HELP\nCOURSES\nRULES C0\nCHECK C0\nNEAREST\nRESIT\nREADBACK\n")
   requirements = 3 + university.credits
   expect_count(replies, "\nERR ", 0)
   expect_count(replies, "\nOK ", 13)
@@ -107,26 +97,8 @@ fn University.rules(self) -> Text {
     """
 }
 
-fn with_server<E>(port: net.Port, rules: [u8], work: fn() fails E) {
-  program = Env.get("PROGRAM") else panic("PROGRAM isn't set")
-  io.save("rules.json", rules)
-  command = exec.any_program(program, ["--listen", "127.0.0.1:{port}", "--rules", "rules.json"])
-  :started(server) = exec.start(command, exec.Start { output: :pipe, error: :inherit })
-    else panic("the server didn't start")
-  if Exec.stream(server, :output)?.next() is none { panic("the server didn't start") }
-
+fn with_server<E>(rules: [u8], work: fn() fails E) {
+  running = server.start(rules)
   work()
-  if exec.stop(server, :term, 10s) is not :exited(0) { panic("the server didn't stop cleanly") }
-}
-
-fn read_to_end(socket: net.Conn) -> Text {
-  var received = List<u8>()
-  while socket.next() is some(bytes) { received.extend(bytes) }
-  received.utf8_lossy()
-}
-
-fn expect_count(replies: Str, text: Str, count: Int) {
-  if replies.count(text) != count {
-    panic("expected {count} of {text}, but got {replies.count(text)}")
-  }
+  running.stop()
 }
