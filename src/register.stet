@@ -41,8 +41,10 @@ pub Register is saved_state.Stored {
 
     // `is_own` is about the list that an index gives, which is quick to test, but the prover can't
     // show it. So what it's for is proved instead, in words that cover every pair of applicants and
-    // can't be run. Only the tests that break a rule on purpose set `skips_proof`, and `keeps_rule`
-    // leaves those out by itself.
+    // can't be run.
+    //
+    // `skips_proof` marks a change that called `tx.skip_proof()`, to be tested but not proved. None
+    // of ours does. `keeps_rule` allows for such a change by itself, and here it's done by hand.
     if not tx.skips_proof {
       proved require after.shares_nothing_new(before)
     }
