@@ -22,11 +22,11 @@ None.
 - A sitting is known by its examination, year and candidate number together. The year only has to be four digits, from 1000 to 9999, so it may be in the future, and results never expire. A sitting with no grades doesn't count.
 - For SITTING-TAKEN, all numbers of nothing but zeros, hyphens and slashes are the same number. Zeros after a letter count, so `A01` isn't `A1`.
 - A second grade for a subject in one sitting is refused. To correct a grade, REMOVE it first.
-- A subject that the rules don't list is refused. An absent, withheld or awaited result has no grade, so it's left out.
+- An absent, withheld or awaited result has no grade, so it's left out.
 - Any accepted SITTING or READBACK ends a confirmation, even if no grade changes.
 - If several approvals are possible, the one given is by the first route in the file, with the fewest sittings, and then the combination whose latest sitting is oldest. It names a subject's best grade in those sittings, but doesn't look for the best total.
-- Advice mode ends when a CHECK passes, at CONFIRM, or when the confirmation ends. Another failed CHECK moves it to that course.
-- The smallest shortfall is the fewest subjects. How far a grade falls short doesn't count. If several ways of making up a shortfall are equally small, advice shows one of them.
+- Advice mode ends at CONFIRM, or when the confirmation ends, as well as when a CHECK passes.
+- The smallest shortfall is the fewest subjects. How far a grade falls short doesn't count.
 - A line of nothing but spaces is blank, unless it's over 1,024 bytes. Then it closes the sitting, like any other line that's too long.
 - Unless they're admitted, an applicant's results last no longer than the clerk's connection.
 - An applicant who is withdrawn and admitted again goes to the end of the course's list.
